@@ -1,0 +1,37 @@
+// Reads a CSV file that a person keeps, whose first row names the columns.
+import csv
+
+pub data Invalid { message: Text }
+
+pub fn invalid_line(line: Int, reason: Str) -> Invalid {
+  Invalid { message: "line {line}: {reason}" }
+}
+
+// Has a cell for each column that was asked for, in that order.
+pub data Row { line: Int, cells: List<Text> }
+
+// Other columns are ignored. The header is checked even if no rows follow it, so that an empty or
+// unrelated file isn't taken for an empty table.
+pub fn rows(text: Str, columns: [Str]) -> List<Row> {
+  read_rows(text, columns) catch csv.ParseError(e) {
+    fail invalid_line(e.line, "{e.kind.message()}")
+  }
+}
+
+fn read_rows(text: Str, columns: [Str]) -> List<Row> {
+  var reader = csv.named_reader(text, ',')
+  reader.rename_columns(name => name.trim().lower_ascii())
+  positions = columns.map(column => {
+    reader.names.find_where(name => name == column)
+      else fail Invalid { message: "the first row has no column named {column}" }
+  })
+
+  var found = List<Row>()
+  while reader.next() {
+    // A spreadsheet writes a blank row as a row of empty cells.
+    if reader.row.all(cell => cell.is_blank()) { continue }
+    found.push(Row { line: reader.line, cells: positions.map(at => Text(reader.row[at].trim())) })
+  }
+
+  found
+}
