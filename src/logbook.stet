@@ -1,0 +1,21 @@
+// What the boat says that it caught.
+import ./codes
+import ./sheet { invalid_line }
+import ./weights { Grams }
+
+// A species may have several of these, such as one for each haul.
+pub data Estimate { species: Text, live: Grams }
+
+type Kilograms = Decimal(3)  // Its units are grams.
+
+pub fn parse(text: Str) -> List<Estimate> {
+  sheet.rows(text, ["species", "live_kg"]).map(row => {
+    species = codes.species(row.cells[0])
+    if species.is_empty() { fail invalid_line(row.line, "an estimate needs a species") }
+    live = parse_kilograms(row.cells[1])
+      else fail invalid_line(row.line, "live_kg must be 0 or more, with at most 3 decimals")
+    Estimate { species, live }
+  })
+}
+
+fn parse_kilograms(cell: Str) -> Grams? { Grams.of((try Kilograms.read(cell)).units) }
