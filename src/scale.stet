@@ -1,0 +1,27 @@
+// The dockside scale. scale.rs, its Rust library, answers this port.
+import grants
+
+// One weighing as the scale reports it. `line` is its place in the session's output.
+pub data Reading { line: Int, species: Text, form: Text, grams: Int, is_stable: Bool }
+
+pub type Arrival = accepted(Reading) | rejected(Reading) | closed
+
+pub data ScaleError { message: Text }
+
+// The open session for one landing.
+pub foreign type Session
+
+// A session lasts as long as the unloading does, so neither call has a time limit.
+pub port Scale {
+  // Fails unless `output` begins the session for this landing.
+  Session.open(output: grants.Readable, landing: Str) within forever
+    -> ok(Session) | failed(ScaleError)
+
+  // Nothing is proved about Rust, so its verdict on each weighing is checked here as it arrives.
+  // An answer that breaks either claim becomes :malformed.
+  Session.next(edit self) within forever -> ok(Arrival) | failed(ScaleError)
+    guarded claim if result is :ok(:accepted(reading)) { reading.is_stable and reading.grams >= 0 }
+    guarded claim if result is :ok(:rejected(reading)) {
+      not reading.is_stable or reading.grams < 0
+    }
+}

@@ -1,0 +1,57 @@
+// These tests call the real Rust library.
+
+fn weigh_mixed(landing: Str = "L-1") -> Weighed {
+  weigh_landing(grants.readable("testdata/sessions/mixed.txt"), landing)
+}
+
+test "unstable and negative weighings are rejected, and the session goes on" {
+  weighed = weigh_mixed()
+  expect weighed.accepted == [
+    Reading { line: 2, species: "COD", form: "gutted", grams: 1000, is_stable: true },
+    Reading { line: 5, species: "HAD", form: "whole", grams: 0, is_stable: true },
+  ]
+  expect weighed.rejected == [
+    Reading { line: 3, species: "COD", form: "gutted", grams: 990, is_stable: false },
+    Reading { line: 6, species: "HAD", form: "whole", grams: -1, is_stable: true },
+    Reading { line: 7, species: "POK", form: "headed", grams: -5, is_stable: false },
+  ]
+}
+
+test "a session may have no weighings" {
+  expect weigh_landing(grants.readable("testdata/sessions/empty.txt"), "L-1")
+    == Weighed { accepted: [], rejected: [] }
+}
+
+test "another landing's session is refused" {
+  expect weigh_mixed("L-2") fails ScaleError { message: "line 1: this session is for L-1, not L-2" }
+}
+
+test "a session that would lose weighings is refused" {
+  expect weigh_landing(grants.readable("testdata/sessions/unclosed.txt"), "L-1") fails ScaleError {
+    message: "the session wasn't closed, so weighings may be missing",
+  }
+
+  expect weigh_landing(
+    grants.readable("testdata/sessions/after_close.txt"),
+    "L-1",
+  ) fails ScaleError { message: "line 4: there's more after the session was closed" }
+  expect weigh_landing(
+    grants.readable("testdata/sessions/wrong_unit.txt"),
+    "L-1",
+  ) fails ScaleError {
+    message: "line 2: expected CLOSE, or a weighing such as ST COD gutted 412350 g",
+  }
+}
+
+// This is what the library's answer becomes if it breaks a guarded claim.
+test "an answer that can't be trusted gives no result" {
+  Scale.next.answer_next(:malformed)
+  expect weigh_mixed() fails ScaleError {
+    message: "the scale's library gave an answer that can't be trusted",
+  }
+}
+
+test "a scale that stops answering gives no result" {
+  Scale.next.answer_next(each(:timed_out, :canceled))
+  expect weigh_mixed() fails ScaleError { message: "the scale didn't answer" }
+}

@@ -1,0 +1,2 @@
+OPEN L-1
+ST COD gutted 1000 g
