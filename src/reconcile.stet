@@ -1,0 +1,209 @@
+// Sets the logbook beside what crossed the dock, species by species.
+import ./factors { Factors }
+import ./logbook { Estimate }
+import ./session { Weighing }
+import ./weights { Grams, Tolerance, exact_live_weight, exceeds_tolerance }
+
+// Both weights are live weights.
+pub data Totals { estimated: Grams = 0, landed: Grams = 0, weighing_count: Size = 0 }
+
+pub data SpeciesLine { species: Text, totals: Totals, is_flagged: Bool }
+
+// The lines are in order of species, and the unassigned weighings in order of arrival.
+pub data Reconciliation { lines: List<SpeciesLine>, unassigned: List<Weighing> }
+
+// A species' total doesn't fit in an Int.
+pub data TooHeavy { species: Text }
+
+spec fn has_factor(weighing: Weighing, factors: Factors) -> Bool {
+  factors.find(weighing.species, weighing.form) is not none
+}
+
+spec fn declared_for(species: Text, estimates: [Estimate]) -> Int {
+  estimates.sum(estimate => if estimate.species == species { estimate.live } else { 0 })
+}
+
+spec fn landed_for(species: Text, weighings: [Weighing], factors: Factors) -> Int {
+  weighings.sum(weighing => {
+    if weighing.species == species and factors.find(species, weighing.form) is some(factor) {
+      exact_live_weight(weighing.grams, factor)
+    } else {
+      0
+    }
+  })
+}
+
+spec fn count_for(species: Text, weighings: [Weighing], factors: Factors) -> Int {
+  weighings.count(weighing => weighing.species == species and has_factor(weighing, factors))
+}
+
+pub fn reconcile(
+  estimates: [Estimate],
+  weighings: [Weighing],
+  factors: Factors,
+  tolerance: Tolerance,
+) -> Reconciliation {
+  // A weighing is unassigned if it has no factor. Otherwise its species has a line.
+  claim if succeeds {
+    result.unassigned == weighings.filter(weighing => not has_factor(weighing, factors))
+  }
+
+  claim if succeeds {
+    every weighing in weighings {
+      if has_factor(weighing, factors) {
+        result.lines.any(line => line.species == weighing.species)
+      }
+    }
+  }
+
+  // Every species in the logbook has a line, and no species has two.
+  claim if succeeds {
+    every estimate in estimates { result.lines.any(line => line.species == estimate.species) }
+  }
+
+  claim if succeeds {
+    every i in 0..result.lines.size {
+      every j in 0..i { result.lines[j].species != result.lines[i].species }
+    }
+  }
+
+  // A line has all of its own species and nothing else, and is flagged by those totals.
+  claim if succeeds {
+    every line in result.lines {
+      line.totals.estimated == declared_for(line.species, estimates)
+        and line.totals.landed == landed_for(line.species, weighings, factors)
+        and line.totals.weighing_count == count_for(line.species, weighings, factors)
+        and line.is_flagged
+          == exceeds_tolerance(line.totals.estimated, line.totals.landed, tolerance)
+    }
+  }
+
+  // No weighing is lost or counted twice.
+  claim if succeeds {
+    result.lines.sum(line => line.totals.weighing_count) + result.unassigned.size == weighings.size
+  }
+
+  var by_species = total_estimates(estimates)
+  unassigned = add_weighings(edit by_species, weighings, factors)
+  Reconciliation { lines: species_lines(by_species, tolerance), unassigned }
+}
+
+// What a species has so far, which is nothing if it has no entry.
+spec fn totals_for(species: Text, by_species: Map<Text, Totals>) -> Totals {
+  by_species.get(species) else Totals {}
+}
+
+spec fn counted(by_species: Map<Text, Totals>) -> Int {
+  by_species.values().sum(totals => totals.weighing_count)
+}
+
+fn total_estimates(estimates: [Estimate]) -> Map<Text, Totals> {
+  claim if succeeds {
+    counted(result) == 0 and every estimate in estimates { result.has(estimate.species) }
+  }
+
+  claim if succeeds {
+    every species: Text {
+      totals = totals_for(species, result)
+      totals.estimated == declared_for(species, estimates)
+        and totals.landed == 0
+        and totals.weighing_count == 0
+    }
+  }
+
+  var by_species = Map<Text, Totals>()
+  for at, estimate in estimates {
+    invariant counted(by_species) == 0
+    invariant every earlier in estimates[..at] { by_species.has(earlier.species) }
+    invariant every species: Text {
+      so_far = totals_for(species, by_species)
+      so_far.estimated == declared_for(species, estimates[..at])
+        and so_far.landed == 0
+        and so_far.weighing_count == 0
+    }
+
+    edit totals = by_species.get_or_insert(estimate.species, Totals {})
+    totals.estimated = totals.estimated.checked_add(estimate.live)
+      else fail TooHeavy { species: estimate.species }
+  }
+
+  by_species
+}
+
+// `after` is `before` with these weighings added to it.
+spec fn has_added(
+  before: Map<Text, Totals>,
+  after: Map<Text, Totals>,
+  weighings: [Weighing],
+  factors: Factors,
+) -> Bool {
+  every species: Text {
+    was = totals_for(species, before)
+    now = totals_for(species, after)
+    (after.has(species) or not before.has(species))
+      and now.estimated == was.estimated
+      and now.landed == was.landed + landed_for(species, weighings, factors)
+      and now.weighing_count == was.weighing_count + count_for(species, weighings, factors)
+  }
+}
+
+// Returns the weighings that have no factor, and so weren't added.
+fn add_weighings(
+  edit by_species: Map<Text, Totals>,
+  weighings: [Weighing],
+  factors: Factors,
+) -> List<Weighing> {
+  claim if succeeds {
+    result == weighings.filter(weighing => not has_factor(weighing, factors))
+      and has_added(old by_species, by_species, weighings, factors)
+      and counted(by_species) + result.size == counted(old by_species) + weighings.size
+      and every weighing in weighings {
+        if has_factor(weighing, factors) { by_species.has(weighing.species) }
+      }
+  }
+
+  var unassigned = List<Weighing>()
+  for at, weighing in weighings {
+    invariant unassigned == weighings[..at].filter(earlier => not has_factor(earlier, factors))
+    invariant has_added(old by_species, by_species, weighings[..at], factors)
+    invariant counted(by_species) + unassigned.size == counted(old by_species) + at
+    invariant every earlier in weighings[..at] {
+      if has_factor(earlier, factors) { by_species.has(earlier.species) }
+    }
+
+    factor = factors.find(weighing.species, weighing.form) else {
+      unassigned.push(weighing)
+      continue
+    }
+
+    live = weights.live_weight(weighing.grams, factor)
+      else fail TooHeavy { species: weighing.species }
+    edit totals = by_species.get_or_insert(weighing.species, Totals {})
+    totals.landed = totals.landed.checked_add(live) else fail TooHeavy { species: weighing.species }
+    totals.weighing_count += 1
+  }
+
+  unassigned
+}
+
+fn species_lines(by_species: Map<Text, Totals>, tolerance: Tolerance) -> List<SpeciesLine> {
+  claim every species, _ in by_species { result.any(line => line.species == species) }
+  claim every i in 0..result.size {
+    every j in 0..i { result[j].species != result[i].species }
+  }
+
+  claim every line in result {
+    by_species.get(line.species) == line.totals
+      and line.is_flagged == exceeds_tolerance(line.totals.estimated, line.totals.landed, tolerance)
+  }
+
+  claim result.sum(line => line.totals.weighing_count) == counted(by_species)
+
+  lines = by_species.map((species, totals) => SpeciesLine {
+    species,
+    totals,
+    is_flagged: weights.is_flagged(totals.estimated, totals.landed, tolerance),
+  })
+
+  lines.sorted_by(line => line.species[..])
+}
