@@ -83,6 +83,11 @@ pub fn reconcile(
     result.lines.sum(line => line.totals.weighing_count) + result.unassigned.size == weighings.size
   }
 
+  // A landing is only refused if one species' total really is too large.
+  claim if fails TooHeavy { species } {
+    max(declared_for(species, estimates), landed_for(species, weighings, factors)) > Int.max_value()
+  }
+
   var by_species = total_estimates(estimates)
   unassigned = add_weighings(edit by_species, weighings, factors)
   Reconciliation { lines: species_lines(by_species, tolerance), unassigned }
@@ -98,6 +103,7 @@ spec fn counted(by_species: Map<Text, Totals>) -> Int {
 }
 
 fn total_estimates(estimates: [Estimate]) -> Map<Text, Totals> {
+  claim if fails TooHeavy { species } { declared_for(species, estimates) > Int.max_value() }
   claim if succeeds {
     counted(result) == 0 and every estimate in estimates { result.has(estimate.species) }
   }
@@ -153,6 +159,11 @@ fn add_weighings(
   weighings: [Weighing],
   factors: Factors,
 ) -> List<Weighing> {
+  claim if fails TooHeavy { species } {
+    totals_for(species, old by_species).landed + landed_for(species, weighings, factors)
+      > Int.max_value()
+  }
+
   claim if succeeds {
     result == weighings.filter(weighing => not has_factor(weighing, factors))
       and has_added(old by_species, by_species, weighings, factors)
