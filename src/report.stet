@@ -1,0 +1,95 @@
+// The report that an officer reads.
+import printf
+import unicode
+import ./reconcile { Reconciliation, SpeciesLine }
+import ./scale { Reading }
+import ./session { Weighing }
+import ./weights { Tolerance }
+
+pub fn render(
+  landing: Str,
+  tolerance: Tolerance,
+  reconciliation: Reconciliation,
+  rejected: [Reading],
+) -> Text {
+  percent = tolerance.text().without_trailing_zeros()
+  var sections: List<Text> = [
+    "Landing {printf.replace_control_chars(landing)}, tolerance {percent}%\n",
+  ]
+  if not reconciliation.lines.is_empty() {
+    sections.push(species_table(reconciliation.lines, tolerance))
+  }
+
+  if not reconciliation.unassigned.is_empty() {
+    sections.push(unassigned_table(reconciliation.unassigned))
+  }
+
+  if not rejected.is_empty() { sections.push(rejected_table(rejected)) }
+  sections.push(summary(reconciliation, rejected))
+  sections.join("\n")
+}
+
+fn species_table(lines: [SpeciesLine], tolerance: Tolerance) -> Text {
+  var rows: List<List<Text>> = [
+    ["Species", "Weighings", "Logbook kg", "Landed kg", "Gap kg", "Allowed kg", "Result"],
+  ]
+  for line in lines {
+    totals = line.totals
+    rows.push([
+      line.species,
+      "{totals.weighing_count}",
+      kilograms(totals.estimated),
+      kilograms(totals.landed),
+      kilograms(totals.estimated - totals.landed),
+      kilograms(weights.allowed_gap(totals.landed, tolerance)),
+      if line.is_flagged { "FLAGGED" } else { "ok" },
+    ])
+  }
+
+  unicode.format_table(rows, [:left, :right, :right, :right, :right, :right, :left])
+}
+
+fn unassigned_table(unassigned: [Weighing]) -> Text {
+  readings_table(
+    "Unassigned weighings",
+    unassigned.map(weighing => reading_row(weighing, "no factor")),
+  )
+}
+
+fn rejected_table(rejected: [Reading]) -> Text {
+  readings_table(
+    "Rejected weighings",
+    rejected.map(reading => reading_row(reading, rejection_reason(reading))),
+  )
+}
+
+fn rejection_reason(reading: Reading) -> Str {
+  if reading.is_stable {
+    "negative"
+  } else if reading.grams < 0 {
+    "unstable and negative"
+  } else {
+    "unstable"
+  }
+}
+
+fn readings_table(title: Str, take rows: List<List<Text>>) -> Text {
+  rows.insert(0, ["Line", "Species", "Form", "Product kg", "Reason"])
+  "{title}\n" + unicode.format_table(rows, [:right, :left, :left, :right, :left])
+}
+
+fn reading_row(reading: Reading, reason: Str) -> List<Text> {
+  ["{reading.line}", reading.species, reading.form, kilograms(reading.grams), reason]
+}
+
+fn summary(reconciliation: Reconciliation, rejected: [Reading]) -> Text {
+  flagged = reconciliation.lines.count(line => line.is_flagged)
+  unassigned = reconciliation.unassigned.size.with_noun("weighing", "weighings")
+  "{flagged} of {reconciliation.lines.size} species flagged, {unassigned} unassigned, {rejected.size} rejected.\n"
+}
+
+// Shows every gram, so that a gap never looks to be within what's allowed when it isn't.
+fn kilograms(grams: i128) -> Text {
+  size = if grams < 0 { -grams } else { grams }
+  "{if grams < 0 { "-" } else { "" }}{size / 1000}.{Int(size % 1000).zero_pad(3)}"
+}

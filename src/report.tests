@@ -1,0 +1,61 @@
+import ./reconcile { Totals }
+
+expect kilograms(0) == "0.000"
+expect kilograms(-5) == "-0.005"
+expect kilograms(1_200_050) == "1200.050"
+expect kilograms(Int.min_value()) == "-9223372036854775.808"
+
+fn reading(line: Int, grams: Int, is_stable: Bool) -> Reading {
+  Reading { line, species: "LIN", form: "gutted", grams, is_stable }
+}
+
+test "a report has the species, and every weighing that was left out of them" {
+  reconciliation = Reconciliation {
+    lines: [
+      SpeciesLine {
+        species: "COD",
+        totals: Totals { estimated: 1075, landed: 1001, weighing_count: 2 },
+        is_flagged: false,
+      },
+      SpeciesLine {
+        species: "HAD",
+        totals: Totals { estimated: 924, landed: 1000, weighing_count: 1 },
+        is_flagged: true,
+      },
+    ],
+    unassigned: [reading(3, 20_000, true)],
+  }
+
+  rejected = [reading(4, 7, false), reading(5, -7, true), reading(10, -7, false)]
+  expect render("L-1", 7.5, reconciliation, rejected) == """
+    Landing L-1, tolerance 7.5%
+
+    Species  Weighings  Logbook kg  Landed kg  Gap kg  Allowed kg  Result
+    COD              2       1.075      1.001   0.074       0.075  ok
+    HAD              1       0.924      1.000  -0.076       0.075  FLAGGED
+
+    Unassigned weighings
+    Line  Species  Form    Product kg  Reason
+       3  LIN      gutted      20.000  no factor
+
+    Rejected weighings
+    Line  Species  Form    Product kg  Reason
+       4  LIN      gutted       0.007  unstable
+       5  LIN      gutted      -0.007  negative
+      10  LIN      gutted      -0.007  unstable and negative
+
+    1 of 2 species flagged, 1 weighing unassigned, 3 rejected.
+
+    """
+}
+
+test "empty tables are left out" {
+  expect render("L-1", 10, Reconciliation { lines: [], unassigned: [] }, [])
+    == "Landing L-1, tolerance 10%\n\n0 of 0 species flagged, 0 weighings unassigned, 0 rejected.\n"
+}
+
+test "a code can't send commands to the officer's terminal" {
+  hidden = Reading { ..reading(2, 1, false), species: "\u{1b}[2J" }
+  expect not render("\u{1b}[8m", 10, Reconciliation { lines: [], unassigned: [] }, [hidden])
+    .has(0x1b)
+}
