@@ -84,8 +84,9 @@ fn reading_row(reading: Reading, reason: Str) -> List<Text> {
 
 fn summary(reconciliation: Reconciliation, rejected: [Reading]) -> Text {
   flagged = reconciliation.lines.count(line => line.is_flagged)
-  unassigned = reconciliation.unassigned.size.with_noun("weighing", "weighings")
-  "{flagged} of {reconciliation.lines.size} species flagged, {unassigned} unassigned, {rejected.size} rejected.\n"
+  unassigned = reconciliation.unassigned.size
+  noun = if unassigned == 1 { "weighing" } else { "weighings" }
+  "{flagged} of {reconciliation.lines.size} species flagged, {unassigned} {noun} unassigned, {rejected.size} rejected.\n"
 }
 
 // Shows every gram, so that a gap never looks to be within what's allowed when it isn't.

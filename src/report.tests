@@ -59,3 +59,11 @@ test "a code can't send commands to the officer's terminal" {
   expect not render("\u{1b}[8m", 10, Reconciliation { lines: [], unassigned: [] }, [hidden])
     .has(0x1b)
 }
+
+test "large counts are all written the same way" {
+  many = List.filled(1000, reading(2, 1, true)).filter_map(one => Weighing.of(one))
+  expect summary(
+    Reconciliation { lines: [], unassigned: many },
+    List.filled(1000, reading(3, 1, false)),
+  ) == "0 of 0 species flagged, 1000 weighings unassigned, 1000 rejected.\n"
+}

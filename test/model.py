@@ -1,0 +1,97 @@
+#!/usr/bin/env python3
+"""Compares the built program's reports with a model of SPEC.md that works in exact fractions."""
+import math
+import os
+import random
+import subprocess
+from fractions import Fraction
+
+FORMS = ["whole", "gutted", "headed", "filleted"]
+
+
+def kilograms(grams):
+    return f"{'-' if grams < 0 else ''}{abs(grams) // 1000}.{abs(grams) % 1000:03}"
+
+
+def model(estimates, factors, readings, tolerance):
+    """Returns the exit code, and the words on each line of the report that isn't blank."""
+    declared, landed, unassigned, rejected = {}, {}, [], []
+    for species, grams in estimates:
+        declared[species] = declared.get(species, 0) + grams
+
+    for line, (status, species, form, grams) in enumerate(readings, start=2):
+        row = f"{line} {species} {form} {kilograms(grams)}"
+        faults = ["unstable"] * (status == "US") + ["negative"] * (grams < 0)
+        factor = "1" if form == "whole" else factors.get((species, form))
+        if faults:
+            rejected.append(f"{row} {' and '.join(faults)}")
+        elif factor is None:
+            unassigned.append(f"{row} no factor")
+        else:
+            live = math.floor(grams * Fraction(factor) + Fraction(1, 2))
+            landed.setdefault(species, []).append(live)
+
+    lines, flagged = [], 0
+    for species in sorted(declared.keys() | landed.keys()):
+        estimate, weights = declared.get(species, 0), landed.get(species, [])
+        total = sum(weights)
+        allowed = total * Fraction(tolerance) / 100
+        is_flagged = abs(estimate - total) > allowed
+        flagged += is_flagged
+        figures = " ".join(map(kilograms, [estimate, total, estimate - total, math.floor(allowed)]))
+        lines.append(f"{species} {len(weights)} {figures} {'FLAGGED' if is_flagged else 'ok'}")
+
+    report = [f"Landing L-1, tolerance {tolerance}%"]
+    if lines:
+        report += ["Species Weighings Logbook kg Landed kg Gap kg Allowed kg Result", *lines]
+    for title, rows in [("Unassigned", unassigned), ("Rejected", rejected)]:
+        if rows:
+            report += [f"{title} weighings", "Line Species Form Product kg Reason", *rows]
+    noun = "weighing" if len(unassigned) == 1 else "weighings"
+    report.append(
+        f"{flagged} of {len(lines)} species flagged, "
+        f"{len(unassigned)} {noun} unassigned, {len(rejected)} rejected."
+    )
+    return int(bool(flagged or unassigned)), [line.split() for line in report]
+
+
+def write(name, lines):
+    with open(name, "w") as file:
+        file.writelines(f"{line}\n" for line in lines)
+
+
+def check(seed, species_count, weighing_count, max_grams):
+    rng = random.Random(seed)
+    codes = [f"S{number}" for number in range(species_count)]
+    tolerance = rng.choice(["0", "7.5", "10", "20", "50", "100", "33.333333"])
+    estimates = [(rng.choice(codes), rng.randint(0, 3 * max_grams)) for _ in codes]
+    factors = {
+        (species, form): rng.choice(["1", "1.13", "1.25", "1.5", "2.600001"])
+        for species in codes
+        for form in FORMS[1:]
+        if rng.random() < 0.8
+    }
+    readings = [
+        (rng.choice(["ST"] * 7 + ["US"]), rng.choice(codes), rng.choice(FORMS), grams)
+        for grams in rng.choices(range(-max_grams // 10, max_grams + 1), k=weighing_count)
+    ]
+
+    write("logbook.csv", ["species,live_kg", *(f"{s},{kilograms(g)}" for s, g in estimates)])
+    write("factors.csv", ["species,form,factor", *(f"{s},{f},{x}" for (s, f), x in factors.items())])
+    write("session", ["OPEN L-1", *("%s %s %s %d g" % reading for reading in readings), "CLOSE"])
+    arguments = "L-1 --logbook logbook.csv --factors factors.csv --scale session --tolerance"
+    run = subprocess.run(
+        [os.environ["PROGRAM"], *arguments.split(), tolerance], capture_output=True, text=True
+    )
+
+    actual = run.returncode, [line.split() for line in run.stdout.splitlines() if line]
+    expected = model(estimates, factors, readings, tolerance)
+    assert actual == expected, f"seed {seed}: {run.stderr}{run.stdout[:2000]}"
+
+
+# Weights of a few grams often land exactly on a half gram, or on the tolerance.
+for seed in range(300):
+    check(seed, species_count=1 + seed % 3, weighing_count=seed % 8, max_grams=6)
+
+# Far more than any real landing.
+check(300, species_count=5000, weighing_count=100_000, max_grams=2_000_000)
