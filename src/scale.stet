@@ -18,7 +18,7 @@ pub port Scale {
     -> ok(Session) | failed(ScaleError)
 
   // Nothing is proved about Rust, so its verdict on each weighing is checked here as it arrives.
-  // An answer that breaks either claim becomes :malformed.
+  // An answer that breaks either claim is a bug in the library, and stops the program.
   Session.next(edit self) within forever -> ok(Arrival) | failed(ScaleError)
     guarded claim if result is :ok(:accepted(reading)) { reading.is_stable and reading.grams >= 0 }
     guarded claim if result is :ok(:rejected(reading)) {

@@ -43,7 +43,6 @@ test "a session that would lose weighings is refused" {
   }
 }
 
-// This is what the library's answer becomes if it breaks a guarded claim.
 test "an answer that can't be trusted gives no result" {
   Scale.next.answer_next(:malformed)
   expect weigh_mixed() fails ScaleError {
