@@ -23,3 +23,18 @@
 4. An unstable or negative weighing is rejected as it arrives, and never reaches a total.
 5. Every species in the logbook has a line, with all that was declared for it.
 6. No report is made from part of a session, or from another landing's.
+
+## Other rules that a user would notice
+- Species and forms match in any ASCII case, and spaces around them are ignored. A landing's name has
+  to match the scale's exactly.
+- CSV columns may be in any order, and others are ignored. So a logbook isn't checked against the
+  landing's name, and all of its rows count.
+- A factor table is refused if it gives one product two different factors, or whole fish any factor
+  but 1.
+- A number with too many decimals is refused, and never rounded.
+- A stable weighing of zero grams is accepted.
+- A line from the scale that can't be understood, or anything after CLOSE, refuses the whole session,
+  since it might be a weighing. Blank lines are skipped.
+- There's no time limit on a session.
+- "Allowed kg" is rounded down to a gram, so a species is flagged exactly when the size of the gap
+  shown is above it.
