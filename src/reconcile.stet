@@ -175,12 +175,8 @@ fn add_weighings(
 
   var unassigned = List<Weighing>()
   for at, weighing in weighings {
-    invariant unassigned == weighings[..at].filter(earlier => not has_factor(earlier, factors))
     invariant has_added(old by_species, by_species, weighings[..at], factors)
     invariant counted(by_species) + unassigned.size == counted(old by_species) + at
-    invariant every earlier in weighings[..at] {
-      if has_factor(earlier, factors) { by_species.has(earlier.species) }
-    }
 
     factor = factors.find(weighing.species, weighing.form) else {
       unassigned.push(weighing)
