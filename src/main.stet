@@ -44,6 +44,7 @@ fn needs_attention(reconciliation: Reconciliation) -> Bool {
 fn run(options: Options) -> Bool {
   // Nothing is printed until the scale has given the whole session.
   claim before io.write_stdout(_) { session.weigh_landing returned _ }
+  claim never uses Console except [io.write_stdout]
 
   // These come first, so that a mistake in one is found before the unloading and not after it.
   estimates = read_sheet(options.logbook, text => logbook.parse(text))
