@@ -48,6 +48,15 @@ pub fn allowed_gap(landed: Grams, tolerance: Tolerance) -> i128 {
   claim never panics
   claim result >= 0
 
+  // It's the tolerance's share of the landed weight, rounded down.
+  claim 0 <= landed * tolerance.units - result * 100_000_000 < 100_000_000
+
+  // An officer who sets a gap beside it comes to the same verdict as the spec's rule.
+  claim every estimated: Grams {
+    exceeds_tolerance(estimated, landed, tolerance)
+      == (estimated - landed > result or landed - estimated > result)
+  }
+
   i128(landed) * i128(tolerance.units) / (100 * million)
 }
 

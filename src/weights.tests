@@ -19,6 +19,13 @@ test "a gap of exactly the tolerance passes, and a gram more is flagged" {
   expect is_flagged(1076, 1000, 7.5)
 }
 
+test "the allowed gap is rounded down to a gram" {
+  expect allowed_gap(1000, 7.5) == 75
+  expect allowed_gap(1013, 7.5) == 75  // 75.975
+  expect allowed_gap(1014, 7.5) == 76
+  expect allowed_gap(Int.max_value(), 200) == 2 * i128(Int.max_value())
+}
+
 test "the tolerance is a share of the landed weight, and not of the estimate" {
   expect not is_flagged(900, 1000, 10)
   expect is_flagged(1000, 900, 10)
