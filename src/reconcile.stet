@@ -37,6 +37,17 @@ spec fn count_for(species: Text, weighings: [Weighing], factors: Factors) -> Int
   weighings.count(weighing => weighing.species == species and has_factor(weighing, factors))
 }
 
+// The species is in the logbook, or some of it was weighed in a form that has a factor.
+spec fn is_declared_or_landed(
+  species: Text,
+  estimates: [Estimate],
+  weighings: [Weighing],
+  factors: Factors,
+) -> Bool {
+  estimates.any(estimate => estimate.species == species)
+    or count_for(species, weighings, factors) > 0
+}
+
 pub fn reconcile(
   estimates: [Estimate],
   weighings: [Weighing],
@@ -66,6 +77,15 @@ pub fn reconcile(
       every j in 0..i { result.lines[j].species != result.lines[i].species }
     }
   }
+
+  // There are no other lines, and they're in order of species.
+  claim if succeeds {
+    every line in result.lines {
+      is_declared_or_landed(line.species, estimates, weighings, factors)
+    }
+  }
+
+  claim if succeeds { result.lines.map(line => line.species).is_sorted() }
 
   // A line has all of its own species and nothing else, and is flagged by those totals.
   claim if succeeds {
@@ -117,6 +137,10 @@ fn total_estimates(estimates: [Estimate]) -> Map<Text, Totals> {
     }
   }
 
+  claim if succeeds {
+    every species, _ in result { estimates.any(estimate => estimate.species == species) }
+  }
+
   var by_species = Map<Text, Totals>()
   for at, estimate in estimates {
     invariant counted(by_species) == 0
@@ -146,7 +170,7 @@ spec fn has_added(
   every species: Text {
     was = totals_for(species, before)
     now = totals_for(species, after)
-    (after.has(species) or not before.has(species))
+    after.has(species) == (before.has(species) or count_for(species, weighings, factors) > 0)
       and now.estimated == was.estimated
       and now.landed == was.landed + landed_for(species, weighings, factors)
       and now.weighing_count == was.weighing_count + count_for(species, weighings, factors)
@@ -199,6 +223,7 @@ fn species_lines(by_species: Map<Text, Totals>, tolerance: Tolerance) -> List<Sp
     every j in 0..i { result[j].species != result[i].species }
   }
 
+  claim result.map(line => line.species).is_sorted()
   claim every line in result {
     by_species.get(line.species) == line.totals
       and line.is_flagged == exceeds_tolerance(line.totals.estimated, line.totals.landed, tolerance)

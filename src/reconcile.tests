@@ -31,6 +31,12 @@ test "a species that's only in the logbook, or only on the dock, is flagged" {
     == [line("BSS", 0, 70, 1, true), line("HAD", 500, 0, 0, true)]
 }
 
+test "a species gets a line for a weight of zero, but not for a published factor alone" {
+  estimates = [Estimate { species: "POK", live: 0 }]
+  expect reconcile(estimates, [weighing("COD", "gutted", 0)], published(), 10).lines
+    == [line("COD", 0, 0, 1, false), line("POK", 0, 0, 0, false)]
+}
+
 test "a weighing with no factor is unassigned" {
   weighings = [weighing("HAD", "headed", 10), weighing("LIN", "gutted", 20)]
   expect reconcile([], weighings, published(), 10)
