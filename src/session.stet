@@ -8,13 +8,56 @@ pub type Weighing = Reading where it.is_stable and it.grams >= 0
 
 pub data Weighed { accepted: List<Weighing>, rejected: List<Reading> }
 
+// The weighings that the scale has given so far, in order, whatever its library made of them.
+spec fn arrived() -> [Reading] { Scale.next.calls.filter_map(call => reading_from(call)) }
+
+spec fn reading_from(call: CallOf<Scale.next>) -> Reading? {
+  match call.result {
+    some(:ok(:accepted(reading))) | some(:ok(:rejected(reading))) => reading
+    else => none
+  }
+}
+
+spec fn is_good(reading: Reading) -> Bool { reading.is_stable and reading.grams >= 0 }
+
+// `kept` is `given`, one for one, with nothing changed but the spelling of the codes.
+spec fn are_kept_as(given: [Reading], kept: [Reading]) -> Bool {
+  given.size == kept.size and every i in 0..given.size {
+    kept[i].line == given[i].line
+      and kept[i].species == codes.species(given[i].species)
+      and kept[i].form == codes.form(given[i].form)
+      and kept[i].grams == given[i].grams
+      and kept[i].is_stable == given[i].is_stable
+  }
+}
+
 pub fn weigh_landing(output: grants.Readable, landing: Str) -> Weighed {
+  // It opens one session, and that's this landing's.
+  claim Scale.open.calls.size == 1
+  claim before Scale.open(_, name) { name == landing }
+
   // There's no result until the scale has closed the session.
   claim if succeeds { last Scale.next returned :ok(:closed) }
 
-  // Every call before that one brought a weighing, and each of those was kept.
+  // It never reads on past an answer that might have been a weighing, but couldn't be used.
+  claim before Scale.next(_) {
+    every Scale.next(_) returned answer { answer is :ok(:accepted(_) | :rejected(_)) }
+  }
+
+  // A session is only refused if the library refused it, or gave no usable answer.
+  claim if fails {
+    not Scale.open returned :ok(_) or any Scale.next(_) returned answer { answer is not :ok(_) }
+  }
+
+  // Every call before the last one brought a weighing, and each of those was kept.
   claim if succeeds {
     result.accepted.size + result.rejected.size == Scale.next.calls.size - 1
+  }
+
+  // Each is kept once, in order and as the scale gave it, and is accepted exactly if it's good.
+  claim if succeeds {
+    are_kept_as(arrived().filter(reading => is_good(reading)), result.accepted)
+      and are_kept_as(arrived().filter(reading => not is_good(reading)), result.rejected)
   }
 
   // No good weighing is rejected.
@@ -32,6 +75,8 @@ pub fn weigh_landing(output: grants.Readable, landing: Str) -> Weighed {
   var weighed = Weighed { accepted: [], rejected: [] }
   loop {
     invariant weighed.accepted.size + weighed.rejected.size == Scale.next.calls.size
+    invariant are_kept_as(arrived().filter(reading => is_good(reading)), weighed.accepted)
+    invariant are_kept_as(arrived().filter(reading => not is_good(reading)), weighed.rejected)
 
     match session.next() {
       :ok(:accepted(reading)) => weighed.accepted.push(with_standard_codes(reading))

@@ -17,6 +17,14 @@ test "unstable and negative weighings are rejected, and the session goes on" {
   ]
 }
 
+test "two boxes that weigh the same are both kept" {
+  box = Reading { line: 2, species: "COD", form: "gutted", grams: 25_000, is_stable: true }
+  Scale.next.answer_next(:ok(:accepted(box)))
+  Scale.next.answer_next(:ok(:accepted(box)))
+  Scale.next.answer_next(:ok(:closed))
+  expect weigh_mixed() == Weighed { accepted: [box, box], rejected: [] }
+}
+
 test "a session may have no weighings" {
   expect weigh_landing(grants.readable("testdata/sessions/empty.txt"), "L-1")
     == Weighed { accepted: [], rejected: [] }
@@ -53,4 +61,10 @@ test "an answer that can't be trusted gives no result" {
 test "a scale that stops answering gives no result" {
   Scale.next.answer_next(each(:timed_out, :canceled))
   expect weigh_mixed() fails ScaleError { message: "the scale didn't answer" }
+}
+
+test "a session that isn't known to be open gives no result" {
+  Scale.open.answer_next(each(:malformed, :timed_out, :canceled))
+  expect weigh_mixed() fails ScaleError { .. }
+  expect Scale.next never called
 }
