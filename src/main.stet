@@ -40,11 +40,67 @@ fn needs_attention(reconciliation: Reconciliation) -> Bool {
   reconciliation.lines.any(line => line.is_flagged) or not reconciliation.unassigned.is_empty()
 }
 
+spec fn is_all_clear(reconciliation: Reconciliation) -> Bool {
+  reconciliation.unassigned.size == 0 and every line in reconciliation.lines { not line.is_flagged }
+}
+
+spec fn was_read_from(file: cli.File, text: Str) -> Bool {
+  last io.read_text(path, _) returned contents and path == file.path() and contents == text
+}
+
 // Prints the report, and returns whether the landing needs attention.
 fn run(options: Options) -> Bool {
   // Nothing is printed until the scale has given the whole session.
   claim before io.write_stdout(_) { session.weigh_landing returned _ }
   claim never uses Console except [io.write_stdout]
+
+  // Each input is the one that the command line names. A claim can't see which file a grant is for,
+  // so that's only tested for the scale.
+  claim before logbook.parse(text) { was_read_from(options.logbook, text) }
+  claim before factors.parse(text) { was_read_from(options.factors, text) }
+  claim before session.weigh_landing(_, landing) {
+    landing == options.landing and session.weigh_landing never called
+  }
+
+  // What's reconciled is all that was read, and nothing else.
+  claim before reconcile.reconcile(estimates, weighings, published, tolerance) {
+    last logbook.parse returned declared
+      and estimates == declared
+      and last factors.parse returned parsed
+      and identical(published, parsed)
+      and last session.weigh_landing returned weighed
+      and weighings == weighed.accepted
+      and tolerance == options.tolerance
+  }
+
+  // The report is of that result and that session, and it's printed once, whole.
+  claim before report.render(landing, tolerance, reconciliation, rejected) {
+    landing == options.landing
+      and tolerance == options.tolerance
+      and last reconcile.reconcile returned reconciled
+      and reconciliation == reconciled
+      and last session.weigh_landing returned weighed
+      and rejected == weighed.rejected
+  }
+
+  claim before io.write_stdout(bytes) { last report.render returned text and bytes == text.bytes }
+  claim if succeeds {
+    last report.render returned text and io.printed() == text.bytes
+  }
+
+  // A landing only passes if no species is flagged and no weighing is unassigned.
+  claim if succeeds {
+    last reconcile.reconcile returned reconciled and result == not is_all_clear(reconciled)
+  }
+
+  // It gives up exactly when one of its steps fails.
+  claim fails
+    == (io.read_text failed _
+      or logbook.parse failed _
+      or factors.parse failed _
+      or session.weigh_landing failed _
+      or reconcile.reconcile failed _
+      or io.write_stdout failed _)
 
   // These come first, so that a mistake in one is found before the unloading and not after it.
   estimates = read_sheet(options.logbook, text => logbook.parse(text))
@@ -66,6 +122,20 @@ fn run(options: Options) -> Bool {
 }
 
 fn main() -> u8 {
+  // A valid command line is run once, as it was given, and nothing is added to its report.
+  claim before run(options) {
+    run never called and last cli.read<Options> returned given and identical(options, given)
+  }
+
+  claim never uses Console except [run, cli.read, cli.report]
+
+  // The exit code is then that run's outcome.
+  claim after cli.read<Options> returned _ {
+    (result == 0 and run returned false)
+      or (result == 1 and run returned true)
+      or (result == 2 and run failed _)
+  }
+
   options = cli.read<Options>("reconcile") catch e { return cli.report(e) }
   is_suspect = run(options) catch failure {
     return io.report(2, "reconcile: {system.unquoted_line(failure.message)}")

@@ -7,6 +7,7 @@ fn with_landing(scene: fn()) {
     ("honest.csv", "species,live_kg\nCOD,1.2\n"),
     ("low.csv", "species,live_kg\nCOD,1\n"),
     ("nothing.csv", "species,live_kg\n"),
+    ("huge.csv", "species,live_kg\nCOD,9000000000000000\nCOD,9000000000000000\n"),
     ("factors.csv", "species,form,factor\nCOD,gutted,1.17\n"),
     ("no_factors.csv", "species,form,factor\n"),
   ]
@@ -17,9 +18,10 @@ fn command(
   logbook_file: Str,
   factors_file: Str = "factors.csv",
   session_file: Str = "mixed.txt",
+  tolerance: Str = "10",
 ) -> CommandResult {
   run_command(
-    "L-1 --logbook {logbook_file} --factors {factors_file} --scale testdata/sessions/{session_file} --tolerance 10"
+    "L-1 --logbook {logbook_file} --factors {factors_file} --scale testdata/sessions/{session_file} --tolerance {tolerance}"
   )
 }
 
@@ -57,5 +59,18 @@ test "bad input exits with 2, names its file, and gives no report" with scenario
     expect command("honest.csv", session_file: "unclosed.txt") == refusal(
       "testdata/sessions/unclosed.txt: the session wasn't closed, so weighings may be missing"
     )
+    expect command("huge.csv") == refusal("the total weight of COD is too large")
+  })
+}
+
+test "a tolerance that can't be used exactly is refused, and none is built in" with scenarios {
+  with_landing(() => {
+    expect command("honest.csv", tolerance: "-1")
+      == refusal("--tolerance: can't be negative (see --help)")
+    expect command("honest.csv", tolerance: "7.0000001")
+      == refusal("--tolerance has to be a number with at most 6 decimal places (see --help)")
+    expect run_command(
+      "L-1 --logbook honest.csv --factors factors.csv --scale testdata/sessions/mixed.txt"
+    ) == refusal("--tolerance is needed (see --help)")
   })
 }

@@ -65,3 +65,12 @@ expect_text out '-9223372036854775.808  negative'
 
 expect_exit 2 missing
 expect_text err 'missing: No such file'
+
+# A landing that's all clear doesn't exit with 0 if its report is lost.
+if [ -c /dev/full ]; then
+  printf 'OPEN L-1\nST COD gutted 1000 g\nCLOSE\n' > session
+  ln -sf /dev/full out
+  expect_exit 2 session
+  expect_text err 'the report is incomplete'
+  rm out
+fi
