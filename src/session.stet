@@ -1,4 +1,8 @@
 // Takes one landing's weighings from the scale.
+
+// An accepted reading has to be proved a Weighing, from the guarded claims on Session.next.
+must only panic explicitly
+
 import grants
 import ./codes
 import ./scale { Reading, Scale, ScaleError, Session }
