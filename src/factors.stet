@@ -13,7 +13,27 @@ pub fn Factors.find(self, species: Text, form: Text) -> Factor? {
   @published.get((species, form))
 }
 
+spec fn product_of(row: sheet.Row) -> (Text, Text)? {
+  [species, form, _] = row.cells else return none
+  (codes.species(species), codes.form(form))
+}
+
+spec fn is_found(row: sheet.Row, factors: Factors) -> Bool {
+  row.cells is [species, form, written]
+    and factors.find(codes.species(species), codes.form(form)) is some(factor)
+    and Millionths.read(written) == factor
+}
+
 pub fn parse(text: Str) -> Factors {
+  // Every row's factor is the one that's found for its product, and there are no others.
+  claim if succeeds {
+    last sheet.rows(source, columns) returned rows
+      and source == text
+      and columns == ["species", "form", "factor"]
+      and (every row in rows { is_found(row, result) })
+      and every product, _ in result.published { rows.any(row => product_of(row) == product) }
+  }
+
   var published = Map<(Text, Text), Factor>()
   for row in sheet.rows(text, ["species", "form", "factor"]) {
     species = codes.species(row.cells[0])

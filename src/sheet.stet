@@ -13,12 +13,20 @@ pub data Row { line: Int, cells: List<Text> }
 // Other columns are ignored. The header is checked even if no rows follow it, so that an empty or
 // unrelated file isn't taken for an empty table.
 pub fn rows(text: Str, columns: [Str]) -> List<Row> {
+  claim if succeeds {
+    every row in result { row.cells.size == columns.size }
+  }
+
   read_rows(text, columns) catch csv.ParseError(e) {
     fail invalid_line(e.line, "{e.kind.message()}")
   }
 }
 
 fn read_rows(text: Str, columns: [Str]) -> List<Row> {
+  claim if succeeds {
+    every row in result { row.cells.size == columns.size }
+  }
+
   var reader = csv.named_reader(text, ',')
   reader.rename_columns(name => name.trim().lower_ascii())
   positions = columns.map(column => {

@@ -12,3 +12,36 @@ test "a file without the columns is refused, even if it has no rows" {
 test "a number with a comma in it isn't cut short" {
   expect rows("a,b\nCOD,1,500\n", ["a", "b"]) fails Invalid { .. }
 }
+
+test "a column that's named twice is refused, however it's spelled" {
+  expect rows("a,b,{each("a", "A", " a")}\n1,2,3\n", ["a", "b"]) fails Invalid {
+    message: "line 1: two columns have the same name",
+  }
+}
+
+test "a quote that isn't closed doesn't swallow the rows after it" {
+  expect rows("a,b,note\n1,2,\"x\n3,4,y\n", ["a", "b"]) fails Invalid {
+    message: "line 2: a quote isn't closed",
+  }
+}
+
+// With so few values, rows are often the same, or partly blank.
+table Cell | text: Str {
+  blank    | ""
+  zero     | "0"
+  code     | "COD"
+  hash     | "#"
+  awkward  | "a,\"b\"\nc"
+}
+
+fn quoted(cell: Cell) -> Text { "\"{cell.text.replace("\"", "\"\"")}\"" }
+
+test "every row that isn't blank is read once, in order" (written: List<(Cell, Cell, Cell)>) {
+  var text = "b,note,a\n", expected = List<List<Text>>()
+  for (b, note, a) in written {
+    text.add("{quoted(b)},{quoted(note)},{quoted(a)}\n")
+    if (b, note, a) != (:blank, :blank, :blank) { expected.push([a.text, b.text]) }
+  }
+
+  expect rows(text, ["a", "b"]).map(row => row.cells) == expected
+}
