@@ -4,7 +4,7 @@ import unicode
 import ./reconcile { Reconciliation, SpeciesLine }
 import ./scale { Reading }
 import ./session { Weighing }
-import ./weights { Tolerance }
+import ./weights { Tolerance, exceeds_tolerance }
 
 pub fn render(
   landing: Str,
@@ -12,6 +12,9 @@ pub fn render(
   reconciliation: Reconciliation,
   rejected: [Reading],
 ) -> Text {
+  // The species table is of all the lines, at the tolerance that they were flagged by.
+  claim before species_table(lines, used) { lines == reconciliation.lines and used == tolerance }
+
   percent = tolerance.text().without_trailing_zeros()
   var sections: List<Text> = [
     "Landing {printf.replace_control_chars(landing)}, tolerance {percent}%\n",
@@ -30,23 +33,52 @@ pub fn render(
 }
 
 fn species_table(lines: [SpeciesLine], tolerance: Tolerance) -> Text {
+  // Below the headings, each line has one row, in order.
+  claim last unicode.format_table(rows, _) returned table
+    and result == table
+    and rows.size == lines.size + 1
+    and every i in 0..lines.size { rows[i + 1] == species_row(lines[i], tolerance) }
+
   var rows: List<List<Text>> = [
     ["Species", "Weighings", "Logbook kg", "Landed kg", "Gap kg", "Allowed kg", "Result"],
   ]
-  for line in lines {
-    totals = line.totals
-    rows.push([
-      line.species,
-      "{totals.weighing_count}",
-      kilograms(totals.estimated),
-      kilograms(totals.landed),
-      kilograms(totals.estimated - totals.landed),
-      kilograms(weights.allowed_gap(totals.landed, tolerance)),
-      if line.is_flagged { "FLAGGED" } else { "ok" },
-    ])
-  }
+  for line in lines { rows.push(species_row(line, tolerance)) }
 
   unicode.format_table(rows, [:left, :right, :right, :right, :right, :right, :left])
+}
+
+// The cell is exactly this many grams, written in kilograms.
+spec fn shows(cell: Str, grams: Int) -> Bool { cell == fixed_point_text(grams, 3) }
+
+fn species_row(line: SpeciesLine, tolerance: Tolerance) -> List<Text> {
+  spec gap = line.totals.estimated - line.totals.landed
+  spec allowed = line.totals.landed * tolerance.units / 100_000_000
+
+  claim result.size == 7
+    and result[0] == line.species
+    and result[1] == signed_decimal(line.totals.weighing_count)
+    and shows(result[2], line.totals.estimated)
+    and shows(result[3], line.totals.landed)
+    and shows(result[4], gap)
+    and shows(result[5], allowed)
+    and result[6] == if line.is_flagged { "FLAGGED" } else { "ok" }
+
+  // For a line that `reconcile` made, the verdict agrees with the two figures that are beside it.
+  claim if line.is_flagged
+      == exceeds_tolerance(line.totals.estimated, line.totals.landed, tolerance) {
+    (result[6] == "FLAGGED") == (gap > allowed or -gap > allowed)
+  }
+
+  totals = line.totals
+  [
+    line.species,
+    "{totals.weighing_count}",
+    kilograms(totals.estimated),
+    kilograms(totals.landed),
+    kilograms(totals.estimated - totals.landed),
+    kilograms(weights.allowed_gap(totals.landed, tolerance)),
+    if line.is_flagged { "FLAGGED" } else { "ok" },
+  ]
 }
 
 fn unassigned_table(unassigned: [Weighing]) -> Text {
@@ -91,6 +123,8 @@ fn summary(reconciliation: Reconciliation, rejected: [Reading]) -> Text {
 
 // Shows every gram, so that a gap never looks to be within what's allowed when it isn't.
 fn kilograms(grams: i128) -> Text {
+  claim shows(result, grams)
+
   size = if grams < 0 { -grams } else { grams }
   "{if grams < 0 { "-" } else { "" }}{size / 1000}.{Int(size % 1000).zero_pad(3)}"
 }
