@@ -17,12 +17,16 @@ expect_text() {
   grep -qF -- "$2" "$1" || { echo "expected '$2' in $1, but got: $(cat "$1")"; exit 1; }
 }
 
+expect_no_report() {
+  [ ! -s out ] || { echo "a refused session printed: $(cat out)"; exit 1; }
+}
+
 # Expects the session $1, a printf format, to be refused with the message $2 and no report.
 expect_refused() {
   printf "$1" > session
   expect_exit 2 session
   expect_text err "$2"
-  [ ! -s out ] || { echo "a refused session printed: $(cat out)"; exit 1; }
+  expect_no_report
 }
 
 cat > expected <<'END'
@@ -57,6 +61,38 @@ expect_refused 'OPEN L-1\nST COD whole 1.5 g\nCLOSE\n' 'line 2: the weight must 
 expect_refused 'OPEN L-1\nST COD whole 9223372036854775808 g\nCLOSE\n' 'fits in 64 bits'
 expect_refused 'OPEN L-1\nST COD gutted 9223372036854775807 g\nCLOSE\n' 'COD is too large'
 
+# A landing's name has to match exactly.
+expect_refused 'OPEN l-1\nCLOSE\n' 'this session is for l-1, not L-1'
+expect_refused 'OPEN L-\nCLOSE\n' 'this session is for L-, not L-1'
+expect_refused 'OPEN L-1 B\nCLOSE\n' 'line 1: expected OPEN'
+
+# If a line break is lost, the weighing after it isn't dropped.
+expect_refused 'OPEN L-1 ST COD whole 5 g\nCLOSE\n' 'line 1: expected OPEN'
+expect_refused 'OPEN L-1\nST COD whole 5 g ST COD whole 6 g\nCLOSE\n' 'line 2: expected CLOSE'
+expect_refused 'OPEN L-1\nST COD whole 5 g\rST COD whole 6 g\nCLOSE\n' 'line 2: expected CLOSE'
+expect_refused 'OPEN L-1\nCLOSE ST COD whole 5 g\n' 'line 2: expected CLOSE'
+
+# Nothing may follow CLOSE, even if it's another session or can't be read.
+expect_refused 'OPEN L-1\nCLOSE\n\nOPEN L-1\nST COD whole 5 g\nCLOSE\n' "line 4: there's more after"
+expect_refused 'OPEN L-1\nCLOSE\nCLOSE\n' "line 3: there's more after"
+expect_refused 'OPEN L-1\nCLOSE\n\377\n' "line 3: it isn't UTF-8"
+
+# That goes for a weighing that a live scale sends late, too.
+timeout 30 sh -c "{ printf 'OPEN L-1\nCLOSE\n'; sleep 1; printf 'ST COD whole 5 g\n'; } > live" &
+expect_exit 2 live
+wait
+expect_text err "line 3: there's more after"
+expect_no_report
+
+# A session that's cut off at any byte gives no report.
+printf 'OPEN L-1\nST COD gutted 1000 g\n\nUS COD whole -5 g\nCLOSE' > whole
+expect_exit 0 whole
+for size in $(seq 0 $(($(wc -c < whole) - 1))); do
+  dd if=whole of=session bs=1 count="$size" 2> /dev/null
+  expect_exit 2 session
+  expect_no_report
+done
+
 printf 'OPEN L-1\nST COD whole 9223372036854775807 g\nST COD whole -9223372036854775808 g\nCLOSE\n' \
   > session
 expect_exit 1 session
@@ -65,6 +101,11 @@ expect_text out '-9223372036854775.808  negative'
 
 expect_exit 2 missing
 expect_text err 'missing: No such file'
+
+# A read that fails isn't taken for the end of the session.
+mkdir folder
+expect_exit 2 folder
+expect_text err 'folder: Is a directory'
 
 # A landing that's all clear doesn't exit with 0 if its report is lost.
 if [ -c /dev/full ]; then
