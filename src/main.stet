@@ -123,6 +123,7 @@ fn run(options: Options) -> Bool {
 
 fn main() -> u8 {
   // A valid command line is run once, as it was given, and nothing is added to its report.
+  claim cli.read<Options> called
   claim before run(options) {
     run never called and last cli.read<Options> returned given and identical(options, given)
   }
