@@ -21,7 +21,8 @@
 3. No fish is lost or counted twice: every weighing is on exactly one species line, or is listed as
    unassigned.
 4. An unstable or negative weighing is rejected as it arrives, and never reaches a total.
-5. Every species in the logbook has a line, with all that was declared for it.
+5. Every species in the logbook has a line, with all that was declared for it. A species that's neither
+   in the logbook nor landed has none.
 6. No report is made from part of a session, or from another landing's.
 
 ## Other rules that a user would notice
@@ -31,7 +32,8 @@
   landing's name, and all of its rows count.
 - A factor table is refused if it gives one product two different factors, or whole fish any factor
   but 1.
-- A number with too many decimals is refused, and never rounded.
+- A number with too many decimals is refused, and never rounded, unless the extra ones are zeros.
+- If an option is given twice, only its last value is used. Two logbooks or sessions aren't combined.
 - A stable weighing of zero grams is accepted.
 - A line from the scale that can't be understood, or anything after CLOSE, refuses the whole session,
   since it might be a weighing. Blank lines are skipped.

@@ -54,20 +54,46 @@ The gap is the logbook's estimate minus the landed live weight, so a negative ga
       CLOSE
 
 ## What's proved, checked and tested
-Proved, for all inputs once they've been read:
-- Live weight is the product weight times the factor, rounded half up to a gram, and is never less
-  than the product weight. Only whole fish get a factor that isn't in the table.
-- A species is flagged exactly when its gap exceeds the tolerance percentage of its landed weight.
-- Every accepted weighing is on exactly one species line, or is unassigned because it has no factor.
-- Every species in the logbook has one line, and a line's totals are the sums for that species alone.
-- Totaling only refuses a landing if a species weighs more than 2^63 - 1 grams.
-- No report is printed until the scale's library has said that the session is closed. As many
-  weighings are kept, accepted or rejected, as the library reported.
+Proved, for all inputs:
+- **Reading.** Each row found in the logbook becomes one estimate, of exactly the weight written. Each
+  row found in the factors gives its product exactly the factor written, and only whole fish get a
+  factor that no row gives. Two codes match exactly when only ASCII case or surrounding spaces differ.
+- **The session.** The weighings come from one session, opened under the landing's name. Each that the
+  scale's library reports is kept once, in order, with its line, species, form, weight and stability.
+  It's accepted exactly when it's stable and not negative. No report is printed until the library has
+  said that the session is closed, and a session is only refused if the library refuses it or gives no
+  usable answer.
+- **Live weight** is the product weight times the factor, rounded half up to a gram, and is never less
+  than the product weight.
+- **The lines.** Every accepted weighing is on exactly one species line, or is unassigned because it
+  has no factor. A species has one line if it's in the logbook or has a weighing with a factor, and
+  otherwise none. The lines are in order of species, and a line's totals are the sums for that species
+  alone. Totaling only refuses a landing if a species weighs more than 2^63 - 1 grams.
+- **The flag.** A species is flagged exactly when its gap exceeds the tolerance percentage of its
+  landed weight, which is exactly when the size of "Gap kg" is above "Allowed kg".
+- **The species table** is laid out from one row for each line, whose cells have that line's verdict
+  and its figures to the gram.
+- **The command.** The logbook and the factors are the files that its options name. They're reconciled,
+  whole, with all the accepted weighings at the given tolerance. The report is made from that result and
+  the rejected weighings, and is all that's printed on standard output.
+- **The exit code,** for a valid command line, is 2 exactly when reading, weighing, totaling or writing
+  failed. Otherwise the whole report was written, and it's 1 if anything is flagged or unassigned, and 0
+  if nothing is.
 
-Checked at run time, on each weighing as it arrives from Rust: it's rejected exactly when it's unstable
-or negative. If the library ever got that wrong, the program would stop with code 101 and no report.
+The proofs assume that Stet's libraries keep their claims. They don't say that the program never panics
+or runs out of memory.
 
-Only tested: reading the CSV files, all of the Rust code (which includes refusing an unfinished session
-or another landing's), matching codes in any case, passing the inputs to the proved code, the report's
-text and order, and the exit codes. test/model.py compares whole reports with an independent model, on
-up to 100,000 weighings.
+Checked at run time, on each weighing as it arrives from Rust: the library rejects it exactly when it's
+unstable or negative. If it ever got that wrong, the program would stop with code 101 and no report. The
+proofs about the session rely on this check, and fail if it's loosened. test/wrong_verdict.sh builds the
+program with a library that misjudges weighings, and sees it stop.
+
+Only tested:
+- All of the Rust code, which includes reading the scale's lines, and refusing an unfinished session or
+  another landing's. It's also only tested that it's given the file after `--scale`.
+- Splitting a CSV file into rows and cells, and that a valid file is accepted.
+- Reading the command line, and the exit code for a wrong one.
+- The rest of the report's text: the headings, the layout, the lists of unassigned and rejected
+  weighings, the summary, and that each table is included.
+
+test/model.py compares whole reports with an independent model, on up to 100,000 weighings.
