@@ -74,3 +74,17 @@ test "a tolerance that can't be used exactly is refused, and none is built in" w
     ) == refusal("--tolerance is needed (see --help)")
   })
 }
+
+test "an option that's given twice is refused, so that neither value is dropped" with scenarios {
+  (option, value) = each(
+    ("--scale", "testdata/sessions/empty.txt"),
+    ("--logbook", "nothing.csv"),
+    ("--factors", "no_factors.csv"),
+    ("--tolerance", "1000"),
+  )
+  with_landing(() => {
+    expect run_command(
+      "L-1 --logbook low.csv --factors factors.csv --scale testdata/sessions/mixed.txt --tolerance 10 {option} {value}"
+    ) == refusal("{option} was given twice (see --help)")
+  })
+}
