@@ -33,7 +33,7 @@
 - A factor table is refused if it gives one product two different factors, or whole fish any factor
   but 1.
 - A number with too many decimals is refused, and never rounded, unless the extra ones are zeros.
-- If an option is given twice, only its last value is used. Two logbooks or sessions aren't combined.
+- An option that's given twice is refused. Two logbooks or sessions aren't combined.
 - A stable weighing of zero grams is accepted.
 - A line from the scale that can't be understood, or anything after CLOSE, refuses the whole session,
   since it might be a weighing. Blank lines are skipped.

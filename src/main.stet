@@ -137,7 +137,7 @@ fn main() -> u8 {
       or (result == 2 and run failed _)
   }
 
-  options = cli.read<Options>("reconcile") catch e { return cli.report(e) }
+  options = cli.read<Options>("reconcile", reject_repeats: true) catch e { return cli.report(e) }
   is_suspect = run(options) catch failure {
     return io.report(2, "reconcile: {system.unquoted_line(failure.message)}")
   }
