@@ -115,3 +115,14 @@ if [ -c /dev/full ]; then
   expect_text err 'the report is incomplete'
   rm out
 fi
+
+# One very long code, as from a damaged logbook, doesn't make every other row as long.
+{
+  printf 'species,live_kg\n%020000d,1\n' 0
+  seq 10000 | sed 's/$/,1/'
+} > logbook.csv
+printf 'OPEN L-1\nCLOSE\n' > session
+expect_exit 1 session
+size=$(wc -c < out)
+[ "$size" -lt 1000000 ] || { echo "a logbook of 90 kB gave a report of $size bytes"; exit 1; }
+expect_text out '10001 of 10001 species flagged'
