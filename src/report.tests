@@ -67,3 +67,26 @@ test "large counts are all written the same way" {
     List.filled(1000, reading(3, 1, false)),
   ) == "0 of 0 species flagged, 1000 weighings unassigned, 1000 rejected.\n"
 }
+
+type CodeSize = Int where 1 <= it <= 10_000
+type CodeSizes = List<(CodeSize, CodeSize)> where it.size <= 5
+
+// Every table gets 100 ordinary rows, and one more for each species and form that's drawn.
+test "a report grows only in step with what it lists" (drawn: CodeSizes) {
+  sizes = List.filled(100, (CodeSize(3), CodeSize(6))) + drawn
+  weighings: List<Weighing> = sizes.map(((species, form)) => Weighing(Reading {
+    ..reading(2, 1, true),
+    species: "S".repeat(species),
+    form: "f".repeat(form),
+  }))
+
+  lines = weighings.map(weighing => {
+    SpeciesLine { species: weighing.species, totals: Totals {}, is_flagged: false }
+  })
+
+  rejected = weighings.map(weighing => Reading { ..weighing, is_stable: false })
+  report = render("L-1", 10, Reconciliation { lines, unassigned: weighings }, rejected)
+
+  code_bytes = sizes.sum(((species, form)) => 3 * species + 2 * form)
+  expect code_bytes <= report.size <= code_bytes + 3 * sizes.size * 200
+}
