@@ -34,6 +34,7 @@
   but 1.
 - A number with too many decimals is refused, and never rounded, unless the extra ones are zeros.
 - An option that's given twice is refused. Two logbooks or sessions aren't combined.
+- A code of any length is shown whole. If it's over 64 bytes, its row isn't lined up with the others.
 - A stable weighing of zero grams is accepted.
 - A line from the scale that can't be understood, or anything after CLOSE, refuses the whole session,
   since it might be a weighing. Blank lines are skipped.

@@ -34,7 +34,7 @@ pub fn render(
 
 fn species_table(lines: [SpeciesLine], tolerance: Tolerance) -> Text {
   // Below the headings, each line has one row, in order.
-  claim last unicode.format_table(rows, _) returned table
+  claim last lay_out(rows, _) returned table
     and result == table
     and rows.size == lines.size + 1
     and every i in 0..lines.size { rows[i + 1] == species_row(lines[i], tolerance) }
@@ -44,7 +44,7 @@ fn species_table(lines: [SpeciesLine], tolerance: Tolerance) -> Text {
   ]
   for line in lines { rows.push(species_row(line, tolerance)) }
 
-  unicode.format_table(rows, [:left, :right, :right, :right, :right, :right, :left])
+  lay_out(rows, [:left, :right, :right, :right, :right, :right, :left])
 }
 
 // The cell is exactly this many grams, written in kilograms.
@@ -107,11 +107,34 @@ fn rejection_reason(reading: Reading) -> Str {
 
 fn readings_table(title: Str, take rows: List<List<Text>>) -> Text {
   rows.insert(0, ["Line", "Species", "Form", "Product kg", "Reason"])
-  "{title}\n" + unicode.format_table(rows, [:right, :left, :left, :right, :left])
+  "{title}\n" + lay_out(rows, [:right, :left, :left, :right, :left])
 }
 
 fn reading_row(reading: Reading, reason: Str) -> List<Text> {
   ["{reading.line}", reading.species, reading.form, kilograms(reading.grams), reason]
+}
+
+// No figure is this long, and nor is any real code.
+const max_aligned_bytes = 64
+
+fn is_aligned(row: [Text]) -> Bool { row.all(cell => cell.size <= max_aligned_bytes) }
+
+// A row with a very long cell is shown whole, but out of line with the others. Padding them all to
+// match it would make the report grow with the square of its inputs.
+fn lay_out(rows: [List<Text>], alignments: [unicode.Align]) -> Text {
+  aligned = unicode.format_table(rows.filter(row => is_aligned(row)), alignments)
+  aligned_lines = aligned.lines()
+  var text = "", next = 0
+  for row in rows {
+    if is_aligned(row) {
+      text.add("{aligned_lines[next]}\n")
+      next += 1
+    } else {
+      text.add(unicode.format_table([row], alignments))
+    }
+  }
+
+  text
 }
 
 fn summary(reconciliation: Reconciliation, rejected: [Reading]) -> Text {

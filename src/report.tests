@@ -90,3 +90,24 @@ test "a report grows only in step with what it lists" (drawn: CodeSizes) {
   code_bytes = sizes.sum(((species, form)) => 3 * species + 2 * form)
   expect code_bytes <= report.size <= code_bytes + 3 * sizes.size * 200
 }
+
+test "a row with a very long cell keeps its place, and the others stay in line" {
+  long = "X".repeat(65)
+  expect lay_out([["Code", "kg"], [long, "1"], ["A", "200"]], [:left, :right])
+    == "Code   kg\n{long}  1\nA     200\n"
+}
+
+test "every row is laid out once, in order, whatever is in it" (drawn: List<(Bool, Text)>) {
+  rows: List<List<Text>> = List.filled_by(drawn.size, at => {
+    (is_long, code) = drawn[at]
+    ["{at}", if is_long { code + "X".repeat(65) } else { code }, "end"]
+  })
+
+  text = lay_out(rows, [])
+  expect text.lines().size == rows.size
+  for at, line in text.lines() { expect line.starts_with("{at} ") and line.ends_with(" end") }
+}
+
+test "a very long code can't send commands to the terminal either" {
+  expect not lay_out([["\u{1b}[2J".repeat(20)]], []).has(0x1b)
+}
