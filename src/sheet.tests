@@ -45,3 +45,15 @@ test "every row that isn't blank is read once, in order" (written: List<(Cell, C
 
   expect rows(text, ["a", "b"]).map(row => row.cells) == expected
 }
+
+test "any kind of space around a heading or a cell is ignored" {
+  space = each("\t", "\u{a0}", "\u{202f}", "\u{3000}")
+  expect rows("a{space},{space}b\n{space}1,2{space}\n", ["a", "b"])
+    == [Row { line: 2, cells: ["1", "2"] }]
+}
+
+test "a space can't hide that a column is named twice" {
+  expect rows("a,b,a\u{a0}\n1,2,3\n", ["a", "b"]) fails Invalid {
+    message: "line 1: two columns have the same name",
+  }
+}
