@@ -1,5 +1,6 @@
 // Reads a CSV file that a person keeps, whose first row names the columns.
 import csv
+import unicode
 
 pub data Invalid { message: Text }
 
@@ -28,7 +29,7 @@ fn read_rows(text: Str, columns: [Str]) -> List<Row> {
   }
 
   var reader = csv.named_reader(text, ',')
-  reader.rename_columns(name => name.trim().lower_ascii())
+  reader.rename_columns(name => unicode.trim(name).lower_ascii())
   positions = columns.map(column => {
     reader.names.find_where(name => name == column)
       else fail Invalid { message: "the first row has no column named {column}" }
@@ -38,7 +39,10 @@ fn read_rows(text: Str, columns: [Str]) -> List<Row> {
   while reader.next() {
     // A spreadsheet writes a blank row as a row of empty cells.
     if reader.row.all(cell => cell.is_blank()) { continue }
-    found.push(Row { line: reader.line, cells: positions.map(at => Text(reader.row[at].trim())) })
+    found.push(Row {
+      line: reader.line,
+      cells: positions.map(at => Text(unicode.trim(reader.row[at]))),
+    })
   }
 
   found
