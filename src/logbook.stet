@@ -8,11 +8,13 @@ pub data Estimate { species: Text, live: Grams }
 
 type Kilograms = Decimal(3)  // Its units are grams.
 
+// The last line says that the units are grams, since the code shares the type Kilograms.
 spec fn is_read_as(row: sheet.Row, estimate: Estimate) -> Bool {
   row.cells is [species, live_kg]
     and estimate.species == codes.species(species)
     and Kilograms.read(live_kg) is some(weight)
     and estimate.live == weight.units
+    and weight.text() == fixed_point_text(estimate.live, 3)
 }
 
 pub fn parse(text: Str) -> List<Estimate> {
