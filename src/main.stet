@@ -130,6 +130,9 @@ fn main() -> u8 {
 
   claim never uses Console except [run, cli.read, cli.report]
 
+  // Only --help ends the program early, so nothing else can get round the claim on the exit code.
+  claim never uses Exit except [cli.read]
+
   // The exit code is then that run's outcome.
   claim after cli.read<Options> returned _ {
     (result == 0 and run returned false)
