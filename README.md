@@ -71,8 +71,9 @@ Proved, for all inputs:
   alone. Totaling only refuses a landing if a species weighs more than 2^63 - 1 grams.
 - **The flag.** A species is flagged exactly when its gap exceeds the tolerance percentage of its
   landed weight, which is exactly when the size of "Gap kg" is above "Allowed kg".
-- **The species table** is laid out from one row for each line, whose cells have that line's verdict
-  and its figures to the gram.
+- **The tables.** The species table is laid out from one row for each line, whose cells have that
+  line's verdict and its figures to the gram. The unassigned table is laid out from one row for each
+  unassigned weighing. Each table is in the report unless it has no rows.
 - **The command.** The logbook and the factors are the files that its options name. They're reconciled,
   whole, with all the accepted weighings at the given tolerance. The report is made from that result and
   the rejected weighings, and is all that's printed on standard output.
@@ -93,7 +94,8 @@ Only tested:
   another landing's. It's also only tested that it's given the file after `--scale`.
 - Splitting a CSV file into rows and cells, and that a valid file is accepted.
 - Reading the command line, and the exit code for a wrong one.
-- The rest of the report's text: the headings, the layout, the lists of unassigned and rejected
-  weighings, the summary, and that each table is included.
+- The rest of the report's text: the headings, laying rows out as text, the cells of an unassigned
+  weighing's row, the list of rejected weighings, the summary, and that the report grows only in step
+  with its inputs.
 
 test/model.py compares whole reports with an independent model, on up to 100,000 weighings.

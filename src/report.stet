@@ -15,6 +15,16 @@ pub fn render(
   // The species table is of all the lines, at the tolerance that they were flagged by.
   claim before species_table(lines, used) { lines == reconciliation.lines and used == tolerance }
 
+  // A species or an unassigned weighing is never left out of the report along with its table.
+  claim before unassigned_table(listed) { listed == reconciliation.unassigned }
+  claim if reconciliation.lines.size > 0 {
+    last species_table returned table and result.contains(table)
+  }
+
+  claim if reconciliation.unassigned.size > 0 {
+    last unassigned_table returned table and result.contains(table)
+  }
+
   percent = tolerance.text().without_trailing_zeros()
   var sections: List<Text> = [
     "Landing {printf.replace_control_chars(landing)}, tolerance {percent}%\n",
@@ -29,6 +39,10 @@ pub fn render(
 
   if not rejected.is_empty() { sections.push(rejected_table(rejected)) }
   sections.push(summary(reconciliation, rejected))
+
+  // The species table is the second section, and the report begins with the first two.
+  prove sections[..2].join("\n").contains(sections[1])
+  prove sections.join("\n").starts_with(sections[..2].join("\n"))
   sections.join("\n")
 }
 
@@ -82,6 +96,12 @@ fn species_row(line: SpeciesLine, tolerance: Tolerance) -> List<Text> {
 }
 
 fn unassigned_table(unassigned: [Weighing]) -> Text {
+  // Below the headings, each weighing has one row, in order.
+  claim last lay_out(rows, _) returned table
+    and result.ends_with(table)
+    and rows.size == unassigned.size + 1
+    and every i in 0..unassigned.size { rows[i + 1] == reading_row(unassigned[i], "no factor") }
+
   readings_table(
     "Unassigned weighings",
     unassigned.map(weighing => reading_row(weighing, "no factor")),
