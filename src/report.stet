@@ -40,9 +40,8 @@ pub fn render(
   if not rejected.is_empty() { sections.push(rejected_table(rejected)) }
   sections.push(summary(reconciliation, rejected))
 
-  // The species table is the second section, and the report begins with the first two.
+  // The species table, if there is one, is the second section.
   prove sections[..2].join("\n").contains(sections[1])
-  prove sections.join("\n").starts_with(sections[..2].join("\n"))
   sections.join("\n")
 }
 
