@@ -1,13 +1,23 @@
 # Notes
 
 ## Open questions about the spec
+- **Should a rejected weighing call for an officer?** Today it doesn't. It's listed, it counts toward
+  nothing and the session goes on, and it's taken that the box was weighed again. So 300 kg of
+  undeclared fish, weighed once while unstable, still exits with 0. The alternative is to exit with 1
+  for any rejection, or for one with no later accepted weighing of that species and form.
+- **Should the logbook be checked against the landing?** Today it isn't. All of its rows count, even if
+  a column says that they're another trip's. The alternative is a required `landing` column.
+- **Should a species with an unassigned weighing get a verdict?** Today its line is judged on its other
+  weighings, and can say "ok", though the exit code is 1. The alternative is to mark it incomplete.
+- **Should a CSV file's other columns be refused?** Today they're ignored. So under the headings
+  `species,live_kg,note`, the row `COD,1,500` is 1 kg with the note "500". Refusing other columns would
+  catch that, and would also refuse logbooks that list their hauls.
 - **Which scale?** The spec names no make and no protocol. The Rust library reads a session as the
-  lines of text that README.md describes. A real scale's driver would replace src/scale.rs alone.
+  lines of text that README.md describes. A real scale's driver would replace src/scale.rs, but the
+  sandbox can't open a serial port, so its output would have to be copied to a file or a named pipe.
 - **What's the tolerance, and what are the factors?** The spec gives neither, so nothing is built in.
   The officer passes both on every run, and one tolerance applies to all species.
 - **Is each weighing rounded, or each total?** Each weighing is, so a line is the sum of its weighings.
-- **Does a rejected weighing end the session?** No. It's listed, it counts toward nothing, and it's
-  taken that the box was weighed again. So it doesn't change the exit code.
 - **Which weighings are unassigned?** Those that aren't whole and have no published factor for their
   species and form. A species that the logbook leaves out isn't unassigned: it gets a line, with an
   estimate of zero, so that undeclared catch is flagged (at any tolerance below 100%).
@@ -28,8 +38,10 @@
 ## Other rules that a user would notice
 - Species and forms match in any ASCII case, and spaces around them are ignored. A landing's name has
   to match the scale's exactly.
-- CSV columns may be in any order, and others are ignored. So a logbook isn't checked against the
-  landing's name, and all of its rows count.
+- On the scale's lines, a landing's name, a species and a form are one word each.
+- An invisible character that isn't a space is part of a code, so two lines may look like one species.
+- CSV columns may be in any order, and spaces around a heading or a cell are ignored. A file is refused
+  if it names any column twice, even one that isn't used, or if a row has too many or too few cells.
 - A factor table is refused if it gives one product two different factors, or whole fish any factor
   but 1.
 - A number with too many decimals is refused, and never rounded, unless the extra ones are zeros.
@@ -38,6 +50,7 @@
 - A stable weighing of zero grams is accepted.
 - A line from the scale that can't be understood, or anything after CLOSE, refuses the whole session,
   since it might be a weighing. Blank lines are skipped.
-- There's no time limit on a session.
+- There's no time limit on a session, and a named pipe's writer has to close it after CLOSE.
+- The name after `--scale` has to be UTF-8, and can't be a shell's `<(…)`.
 - "Allowed kg" is rounded down to a gram, so a species is flagged exactly when the size of the gap
   shown is above it.
