@@ -88,3 +88,66 @@ test "an option that's given twice is refused, so that neither value is dropped"
     ) == refusal("{option} was given twice (see --help)")
   })
 }
+
+// Reconciles a logbook with a session in testdata/, at a tolerance of 10%.
+fn expect_outcome(
+  logbook_text: Str,
+  session_file: Str,
+  expected: CommandResult,
+  landing: Str = "L-1",
+) {
+  files = [
+    ("logbook.csv", logbook_text.bytes),
+    ("factors.csv", "species,form,factor\nCOD,gutted,1.17\nHAD,gutted,1.17\n".bytes),
+  ]
+  scenarios.run(main, autostart: false, files: files, () => {
+    expect run_command(
+      "{landing} --logbook logbook.csv --factors factors.csv --scale testdata/sessions/{session_file} --tolerance 10"
+    ) == expected
+  })
+}
+
+test "fish that was only weighed while unstable doesn't pass" with scenarios {
+  stdout = """
+    Landing L-1, tolerance 10%
+
+    Species  Weighings  Logbook kg  Landed kg  Gap kg  Allowed kg  Result
+    COD              1     100.000    100.000   0.000      10.000  ok
+
+    Rejected weighings
+    Line  Species  Form   Product kg  Reason
+       3  BFT      whole     300.000  unstable, not weighed again
+
+    0 of 1 species flagged, 0 weighings unassigned, 1 rejected, 1 not weighed again.
+
+    """
+  expect_outcome("species,live_kg\nCOD,100\n", "unstable_tuna.txt", CommandResult {
+    exit_code: 1,
+    stdout,
+  })
+}
+
+test "a rejected weighing passes if it's weighed again, or showed no weight" with scenarios {
+  stdout = """
+    Landing L-1, tolerance 10%
+
+    Species  Weighings  Logbook kg  Landed kg  Gap kg  Allowed kg  Result
+    COD              1     117.000    117.000   0.000      11.700  ok
+    HAD              1      50.000     50.000   0.000       5.000  ok
+
+    Rejected weighings
+    Line  Species  Form    Product kg  Reason
+       2  COD      gutted      98.000  unstable
+       3  COD      gutted     101.500  unstable
+       6  COD      gutted      -0.350  negative
+       7  HAD      whole        0.000  unstable
+       8  HAD      whole       -0.020  unstable and negative
+
+    0 of 2 species flagged, 0 weighings unassigned, 5 rejected.
+
+    """
+  expect_outcome("species,live_kg\nCOD,117\nHAD,50\n", "weighed_again.txt", CommandResult {
+    exit_code: 0,
+    stdout,
+  })
+}
