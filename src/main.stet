@@ -7,7 +7,7 @@ import ./factors
 import ./logbook
 import ./reconcile { Reconciliation }
 import ./report
-import ./session
+import ./session { Weighed }
 import ./sheet
 import ./weights { Tolerance }
 
@@ -40,8 +40,14 @@ fn needs_attention(reconciliation: Reconciliation) -> Bool {
   reconciliation.lines.any(line => line.is_flagged) or not reconciliation.unassigned.is_empty()
 }
 
-spec fn is_all_clear(reconciliation: Reconciliation) -> Bool {
-  reconciliation.unassigned.size == 0 and every line in reconciliation.lines { not line.is_flagged }
+spec fn is_all_clear(reconciliation: Reconciliation, weighed: Weighed) -> Bool {
+  reconciliation.unassigned.size == 0
+    and (every line in reconciliation.lines { not line.is_flagged })
+    and every reading in weighed.rejected { session.is_settled(reading, weighed.accepted) }
+}
+
+spec fn has_line(species: Text, reconciliation: Reconciliation) -> Bool {
+  reconciliation.lines.any(line => line.species == species)
 }
 
 spec fn was_read_from(file: cli.File, text: Str) -> Bool {
@@ -88,9 +94,21 @@ fn run(options: Options) -> Bool {
     last report.render returned text and io.printed() == text.bytes
   }
 
-  // A landing only passes if no species is flagged and no weighing is unassigned.
+  // A landing passes exactly if nothing is flagged, unassigned or still to be weighed again.
   claim if succeeds {
-    last reconcile.reconcile returned reconciled and result == not is_all_clear(reconciled)
+    last reconcile.reconcile returned reconciled
+      and last session.weigh_landing returned weighed
+      and result == not is_all_clear(reconciled, weighed)
+  }
+
+  // It never passes without a verdict on every species that the scale showed any weight of.
+  claim if succeeds and not result {
+    last reconcile.reconcile returned reconciled
+      and last session.weigh_landing returned weighed
+      and (every weighing in weighed.accepted { has_line(weighing.species, reconciled) })
+      and every reading in weighed.rejected {
+        if reading.grams > 0 { has_line(reading.species, reconciled) }
+      }
   }
 
   // It gives up exactly when one of its steps fails.
