@@ -1,10 +1,6 @@
 # Notes
 
 ## Open questions about the spec
-- **Should a rejected weighing call for an officer?** Today it doesn't. It's listed, it counts toward
-  nothing and the session goes on, and it's taken that the box was weighed again. So 300 kg of
-  undeclared fish, weighed once while unstable, still exits with 0. The alternative is to exit with 1
-  for any rejection, or for one with no later accepted weighing of that species and form.
 - **Should the logbook be checked against the landing?** Today it isn't. All of its rows count, even if
   a column says that they're another trip's. The alternative is a required `landing` column.
 - **Should a species with an unassigned weighing get a verdict?** Today its line is judged on its other
@@ -34,6 +30,8 @@
 5. Every species in the logbook has a line, with all that was declared for it. A species that's neither
    in the logbook nor landed has none.
 6. No report is made from part of a session, or from another landing's.
+7. A landing exits with 0 only if nothing is flagged, nothing is unassigned, and no weighing is marked
+   as not weighed again.
 
 ## Other rules that a user would notice
 - Species and forms match in any ASCII case, and spaces around them are ignored. A landing's name has

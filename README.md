@@ -32,10 +32,16 @@ Line  Species  Form    Product kg  Reason
 
 The gap is the logbook's estimate minus the landed live weight, so a negative gap is undeclared fish.
 
+A rejected weighing counts toward no total, and gives its species no line. If it's of more than zero
+grams, it's marked `not weighed again`, unless a later line has an accepted weighing of the same species
+and form, also of more than zero grams. That one may be unassigned, and it settles any number of earlier
+ones. **The scale doesn't identify boxes,** so another box of the same product also settles it, however
+light that box is.
+
 | Exit code | Meaning |
 |-|-|
-| 0 | Nothing is flagged or unassigned. |
-| 1 | A species is flagged, or a weighing is unassigned. |
+| 0 | Nothing is flagged, unassigned or marked as not weighed again. |
+| 1 | A species is flagged, or a weighing is unassigned or not weighed again. |
 | 2 | An input is wrong or can't be read, or the report can't be written. |
 
 ## Inputs
@@ -71,15 +77,18 @@ Proved, for all inputs:
   alone. Totaling only refuses a landing if a species weighs more than 2^63 - 1 grams.
 - **The flag.** A species is flagged exactly when its gap exceeds the tolerance percentage of its
   landed weight, which is exactly when the size of "Gap kg" is above "Allowed kg".
+- **Weighing again.** Each rejected weighing is marked as not weighed again exactly by the rule above,
+  going by the line numbers that the scale's library gives.
 - **The tables.** The species table is laid out from one row for each line, whose cells have that
-  line's verdict and its figures to the gram. The unassigned table is laid out from one row for each
-  unassigned weighing. Each table is in the report unless it has no rows.
+  line's verdict and its figures to the gram. The other two are laid out from one row for each
+  unassigned or rejected weighing. Each table is in the report unless it has no rows.
 - **The command.** The logbook and the factors are the files that its options name. They're reconciled,
-  whole, with all the accepted weighings at the given tolerance. The report is made from that result and
-  the rejected weighings, and is all that's printed on standard output.
+  whole, with all the weighings at the given tolerance. The report is made from that result, and is
+  all that's printed on standard output.
 - **The exit code,** for a valid command line, is 2 exactly when reading, weighing, totaling or writing
-  failed. Otherwise the whole report was written, and it's 1 if anything is flagged or unassigned, and 0
-  if nothing is.
+  failed. Otherwise the whole report was written, and it's 1 if anything is flagged, unassigned or not
+  weighed again, and 0 if nothing is. It's never 0 while a species that the scale showed any weight of
+  has no line.
 
 The proofs assume that Stet's libraries keep their claims. They don't say that the program never panics
 or runs out of memory.
@@ -94,8 +103,7 @@ Only tested:
   another landing's. It's also only tested that it's given the file after `--scale`.
 - Splitting a CSV file into rows and cells, and that a valid file is accepted.
 - Reading the command line, and the exit code for a wrong one.
-- The rest of the report's text: the headings, laying rows out as text, the cells of an unassigned
-  weighing's row, the list of rejected weighings, the summary, and that the report grows only in step
-  with its inputs.
+- The rest of the report's text: the headings, laying rows out as text, the cells of an unassigned or
+  rejected weighing's row, the summary, and that the report grows only in step with its inputs.
 
 test/model.py compares whole reports with an independent model, on up to 100,000 weighings.

@@ -6,6 +6,7 @@ import system
 import ./factors
 import ./logbook
 import ./reconcile { Reconciliation }
+import ./rejections
 import ./report
 import ./session { Weighed }
 import ./sheet
@@ -35,15 +36,18 @@ fn read_sheet<T: Owned>(file: cli.File, parse: fn(Str) -> T fails sheet.Invalid)
   parse(text) catch e { fail Failure { message: "{file.text()}: {e.message}" } }
 }
 
-// An unassigned weighing needs an officer too, since it could hide any amount of catch.
+// A weighing that's unassigned or not weighed again needs an officer too, since it could hide any
+// amount of catch.
 fn needs_attention(reconciliation: Reconciliation) -> Bool {
-  reconciliation.lines.any(line => line.is_flagged) or not reconciliation.unassigned.is_empty()
+  reconciliation.lines.any(line => line.is_flagged)
+    or not reconciliation.unassigned.is_empty()
+    or reconciliation.rejected.any(rejection => not rejection.is_settled)
 }
 
 spec fn is_all_clear(reconciliation: Reconciliation, weighed: Weighed) -> Bool {
   reconciliation.unassigned.size == 0
     and (every line in reconciliation.lines { not line.is_flagged })
-    and every reading in weighed.rejected { session.is_settled(reading, weighed.accepted) }
+    and every reading in weighed.rejected { rejections.is_settled(reading, weighed.accepted) }
 }
 
 spec fn has_line(species: Text, reconciliation: Reconciliation) -> Bool {
@@ -69,24 +73,23 @@ fn run(options: Options) -> Bool {
   }
 
   // What's reconciled is all that was read, and nothing else.
-  claim before reconcile.reconcile(estimates, weighings, published, tolerance) {
+  claim before reconcile.reconcile(estimates, weighings, rejected, published, tolerance) {
     last logbook.parse returned declared
       and estimates == declared
       and last factors.parse returned parsed
       and identical(published, parsed)
       and last session.weigh_landing returned weighed
       and weighings == weighed.accepted
+      and rejected == weighed.rejected
       and tolerance == options.tolerance
   }
 
-  // The report is of that result and that session, and it's printed once, whole.
-  claim before report.render(landing, tolerance, reconciliation, rejected) {
+  // The report is of that result, and it's printed once, whole.
+  claim before report.render(landing, tolerance, reconciliation) {
     landing == options.landing
       and tolerance == options.tolerance
       and last reconcile.reconcile returned reconciled
       and reconciliation == reconciled
-      and last session.weigh_landing returned weighed
-      and rejected == weighed.rejected
   }
 
   claim before io.write_stdout(bytes) { last report.render returned text and bytes == text.bytes }
@@ -129,12 +132,12 @@ fn run(options: Options) -> Bool {
   }
 
   reconciliation = reconcile.reconcile(
-    estimates, weighed.accepted, published, options.tolerance,
+    estimates, weighed.accepted, weighed.rejected, published, options.tolerance,
   ) catch e {
     fail Failure { message: "the total weight of {e.species} is too large" }
   }
 
-  text = report.render(options.landing, options.tolerance, reconciliation, weighed.rejected)
+  text = report.render(options.landing, options.tolerance, reconciliation)
   io.write_stdout(text) catch e { fail Failure { message: "the report is incomplete: {e}" } }
   needs_attention(reconciliation)
 }

@@ -17,7 +17,7 @@ fn with_landing(scene: fn()) {
 fn command(
   logbook_file: Str,
   factors_file: Str = "factors.csv",
-  session_file: Str = "mixed.txt",
+  session_file: Str = "settled.txt",
   tolerance: Str = "10",
 ) -> CommandResult {
   run_command(
@@ -43,6 +43,16 @@ test "a flagged species or an unassigned weighing exits with 1" with scenarios {
     expect unassigned.exit_code == 1
     expect unassigned.stdout.ends_with(
       "0 of 1 species flagged, 1 weighing unassigned, 3 rejected.\n"
+    )
+  })
+}
+
+test "a weighing isn't settled by one that came before it" with scenarios {
+  with_landing(() => {
+    outcome = command("honest.csv", session_file: "mixed.txt")
+    expect outcome.exit_code == 1
+    expect outcome.stdout.ends_with(
+      "0 of 2 species flagged, 0 weighings unassigned, 3 rejected, 1 not weighed again.\n"
     )
   })
 }

@@ -1,6 +1,8 @@
 // Sets the logbook beside what crossed the dock, species by species.
 import ./factors { Factors }
 import ./logbook { Estimate }
+import ./rejections { Rejection }
+import ./scale { Reading }
 import ./session { Weighing }
 import ./weights { Grams, Tolerance, exact_live_weight, exceeds_tolerance }
 
@@ -9,8 +11,12 @@ pub data Totals { estimated: Grams = 0, landed: Grams = 0, weighing_count: Size 
 
 pub data SpeciesLine { species: Text, totals: Totals, is_flagged: Bool }
 
-// The lines are in order of species, and the unassigned weighings in order of arrival.
-pub data Reconciliation { lines: List<SpeciesLine>, unassigned: List<Weighing> }
+// The lines are in order of species, and the other two lists in order of arrival.
+pub data Reconciliation {
+  lines: List<SpeciesLine>,
+  unassigned: List<Weighing>,
+  rejected: List<Rejection>,
+}
 
 // A species' total doesn't fit in an Int.
 pub data TooHeavy { species: Text }
@@ -51,6 +57,7 @@ spec fn is_declared_or_landed(
 pub fn reconcile(
   estimates: [Estimate],
   weighings: [Weighing],
+  rejected: [Reading],
   factors: Factors,
   tolerance: Tolerance,
 ) -> Reconciliation {
@@ -103,6 +110,9 @@ pub fn reconcile(
     result.lines.sum(line => line.totals.weighing_count) + result.unassigned.size == weighings.size
   }
 
+  // A rejected weighing is only listed. Any accepted one can settle it, even if that's unassigned.
+  claim if succeeds { rejections.are_marked(result.rejected, rejected, weighings) }
+
   // A landing is only refused if one species' total really is too large.
   claim if fails TooHeavy { species } {
     max(declared_for(species, estimates), landed_for(species, weighings, factors)) > Int.max_value()
@@ -110,7 +120,8 @@ pub fn reconcile(
 
   var by_species = total_estimates(estimates)
   unassigned = add_weighings(edit by_species, weighings, factors)
-  Reconciliation { lines: species_lines(by_species, tolerance), unassigned }
+  marked = rejections.mark(rejected, weighings)
+  Reconciliation { lines: species_lines(by_species, tolerance), unassigned, rejected: marked }
 }
 
 // What a species has so far, which is nothing if it has no entry.

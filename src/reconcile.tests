@@ -1,5 +1,3 @@
-import ./scale { Reading }
-
 fn published() -> Factors {
   factors.parse("species,form,factor\nCOD,gutted,1.17\nCOD,headed,1.7\nHAD,gutted,1.5\n")
 }
@@ -21,43 +19,59 @@ fn line(
 test "every form and every haul of a species goes on one line" {
   estimates = [Estimate { species: "COD", live: 2000 }, Estimate { species: "COD", live: 1500 }]
   weighings = ["whole", "gutted", "headed"].map(form => weighing("COD", form, 1000))
-  expect reconcile(estimates, weighings, published(), 10)
-    == Reconciliation { lines: [line("COD", 3500, 3870, 3, false)], unassigned: [] }
+  expect reconcile(estimates, weighings, [], published(), 10)
+    == Reconciliation { lines: [line("COD", 3500, 3870, 3, false)], unassigned: [], rejected: [] }
 }
 
 test "a species that's only in the logbook, or only on the dock, is flagged" {
   estimates = [Estimate { species: "HAD", live: 500 }]
-  expect reconcile(estimates, [weighing("BSS", "whole", 70)], published(), 10).lines
+  expect reconcile(estimates, [weighing("BSS", "whole", 70)], [], published(), 10).lines
     == [line("BSS", 0, 70, 1, true), line("HAD", 500, 0, 0, true)]
 }
 
 test "a species gets a line for a weight of zero, but not for a published factor alone" {
   estimates = [Estimate { species: "POK", live: 0 }]
-  expect reconcile(estimates, [weighing("COD", "gutted", 0)], published(), 10).lines
+  expect reconcile(estimates, [weighing("COD", "gutted", 0)], [], published(), 10).lines
     == [line("COD", 0, 0, 1, false), line("POK", 0, 0, 0, false)]
 }
 
 test "a weighing with no factor is unassigned" {
   weighings = [weighing("HAD", "headed", 10), weighing("LIN", "gutted", 20)]
-  expect reconcile([], weighings, published(), 10)
-    == Reconciliation { lines: [], unassigned: copy weighings[..] }
+  expect reconcile([], weighings, [], published(), 10)
+    == Reconciliation { lines: [], unassigned: copy weighings[..], rejected: [] }
 }
 
 test "each weighing is rounded before it's added" {
   one_gram = weighing("HAD", "gutted", 1)
-  expect reconcile([], [one_gram, one_gram], published(), 10).lines == [line("HAD", 0, 4, 2, true)]
+  expect reconcile([], [one_gram, one_gram], [], published(), 10).lines
+    == [line("HAD", 0, 4, 2, true)]
 }
 
 test "a total that's too large is refused" {
   most = Estimate { species: "COD", live: Int.max_value() }
-  expect reconcile([most, most], [], published(), 10) fails TooHeavy { species: "COD" }
+  expect reconcile([most, most], [], [], published(), 10) fails TooHeavy { species: "COD" }
 
   heaviest = weighing("COD", "whole", Int.max_value())
-  expect reconcile([], [heaviest, heaviest], published(), 10) fails TooHeavy { species: "COD" }
+  expect reconcile([], [heaviest, heaviest], [], published(), 10) fails TooHeavy { species: "COD" }
   expect reconcile(
     [],
     [weighing("COD", "gutted", Int.max_value())],
+    [],
     published(),
     10,
   ) fails TooHeavy { species: "COD" }
+}
+
+test "a rejected weighing is in no total and gets no line, and an unassigned one can settle it" {
+  tuna = Reading { line: 1, species: "BFT", form: "whole", grams: 300, is_stable: false }
+  ling = Reading { ..tuna, species: "LIN", form: "gutted" }
+  again = weighing("LIN", "gutted", 20)
+  expect reconcile([], [again], [tuna, ling], published(), 10) == Reconciliation {
+    lines: [],
+    unassigned: [again],
+    rejected: [
+      Rejection { reading: tuna, is_settled: false },
+      Rejection { reading: ling, is_settled: true },
+    ],
+  }
 }

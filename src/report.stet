@@ -2,27 +2,28 @@
 import printf
 import unicode
 import ./reconcile { Reconciliation, SpeciesLine }
+import ./rejections { Rejection }
 import ./scale { Reading }
 import ./session { Weighing }
 import ./weights { Tolerance, exceeds_tolerance }
 
-pub fn render(
-  landing: Str,
-  tolerance: Tolerance,
-  reconciliation: Reconciliation,
-  rejected: [Reading],
-) -> Text {
+pub fn render(landing: Str, tolerance: Tolerance, reconciliation: Reconciliation) -> Text {
   // The species table is of all the lines, at the tolerance that they were flagged by.
   claim before species_table(lines, used) { lines == reconciliation.lines and used == tolerance }
 
-  // A species or an unassigned weighing is never left out of the report along with its table.
+  // No species or listed weighing is left out of the report along with its table.
   claim before unassigned_table(listed) { listed == reconciliation.unassigned }
+  claim before rejected_table(listed) { listed == reconciliation.rejected }
   claim if reconciliation.lines.size > 0 {
     last species_table returned table and result.contains(table)
   }
 
   claim if reconciliation.unassigned.size > 0 {
     last unassigned_table returned table and result.contains(table)
+  }
+
+  claim if reconciliation.rejected.size > 0 {
+    last rejected_table returned table and result.contains(table)
   }
 
   percent = tolerance.text().without_trailing_zeros()
@@ -37,8 +38,11 @@ pub fn render(
     sections.push(unassigned_table(reconciliation.unassigned))
   }
 
-  if not rejected.is_empty() { sections.push(rejected_table(rejected)) }
-  sections.push(summary(reconciliation, rejected))
+  if not reconciliation.rejected.is_empty() {
+    sections.push(rejected_table(reconciliation.rejected))
+  }
+
+  sections.push(summary(reconciliation))
 
   // The species table, if there is one, is the second section.
   prove sections[..2].join("\n").contains(sections[1])
@@ -107,15 +111,28 @@ fn unassigned_table(unassigned: [Weighing]) -> Text {
   )
 }
 
-fn rejected_table(rejected: [Reading]) -> Text {
+fn rejected_table(rejected: [Rejection]) -> Text {
+  // Below the headings, each weighing has one row, in order.
+  claim last lay_out(rows, _) returned table
+    and result.ends_with(table)
+    and rows.size == rejected.size + 1
+    and every i in 0..rejected.size {
+      rows[i + 1] == reading_row(rejected[i].reading, rejection_reason(rejected[i]))
+    }
+
   readings_table(
     "Rejected weighings",
-    rejected.map(reading => reading_row(reading, rejection_reason(reading))),
+    rejected.map(rejection => reading_row(rejection.reading, rejection_reason(rejection))),
   )
 }
 
-fn rejection_reason(reading: Reading) -> Str {
-  if reading.is_stable {
+fn rejection_reason(rejection: Rejection) -> Str {
+  claim (result == "unstable, not weighed again") == not rejection.is_settled
+
+  reading = rejection.reading
+  if not rejection.is_settled {
+    "unstable, not weighed again"
+  } else if reading.is_stable {
     "negative"
   } else if reading.grams < 0 {
     "unstable and negative"
@@ -156,11 +173,13 @@ fn lay_out(rows: [List<Text>], alignments: [unicode.Align]) -> Text {
   text
 }
 
-fn summary(reconciliation: Reconciliation, rejected: [Reading]) -> Text {
+fn summary(reconciliation: Reconciliation) -> Text {
   flagged = reconciliation.lines.count(line => line.is_flagged)
   unassigned = reconciliation.unassigned.size
   noun = if unassigned == 1 { "weighing" } else { "weighings" }
-  "{flagged} of {reconciliation.lines.size} species flagged, {unassigned} {noun} unassigned, {rejected.size} rejected.\n"
+  unsettled = reconciliation.rejected.count(rejection => not rejection.is_settled)
+  ending = if unsettled == 0 { "" } else { ", {unsettled} not weighed again" }
+  "{flagged} of {reconciliation.lines.size} species flagged, {unassigned} {noun} unassigned, {reconciliation.rejected.size} rejected{ending}.\n"
 }
 
 // Shows every gram, so that a gap never looks to be within what's allowed when it isn't.

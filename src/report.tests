@@ -9,6 +9,8 @@ fn reading(line: Int, grams: Int, is_stable: Bool) -> Reading {
   Reading { line, species: "LIN", form: "gutted", grams, is_stable }
 }
 
+fn settled(rejected: Reading) -> Rejection { Rejection { reading: rejected, is_settled: true } }
+
 test "a report has the species, and every weighing that was left out of them" {
   reconciliation = Reconciliation {
     lines: [
@@ -24,10 +26,14 @@ test "a report has the species, and every weighing that was left out of them" {
       },
     ],
     unassigned: [reading(3, 20_000, true)],
+    rejected: [
+      settled(reading(4, 7, false)),
+      settled(reading(5, -7, true)),
+      settled(reading(10, -7, false)),
+    ],
   }
 
-  rejected = [reading(4, 7, false), reading(5, -7, true), reading(10, -7, false)]
-  expect render("L-1", 7.5, reconciliation, rejected) == """
+  expect render("L-1", 7.5, reconciliation) == """
     Landing L-1, tolerance 7.5%
 
     Species  Weighings  Logbook kg  Landed kg  Gap kg  Allowed kg  Result
@@ -50,22 +56,24 @@ test "a report has the species, and every weighing that was left out of them" {
 }
 
 test "empty tables are left out" {
-  expect render("L-1", 10, Reconciliation { lines: [], unassigned: [] }, [])
+  expect render("L-1", 10, Reconciliation { lines: [], unassigned: [], rejected: [] })
     == "Landing L-1, tolerance 10%\n\n0 of 0 species flagged, 0 weighings unassigned, 0 rejected.\n"
 }
 
 test "a code can't send commands to the officer's terminal" {
   hidden = Reading { ..reading(2, 1, false), species: "\u{1b}[2J" }
-  expect not render("\u{1b}[8m", 10, Reconciliation { lines: [], unassigned: [] }, [hidden])
-    .has(0x1b)
+  expect not render("\u{1b}[8m", 10, Reconciliation {
+    lines: [],
+    unassigned: [],
+    rejected: [settled(hidden)],
+  }).has(0x1b)
 }
 
 test "large counts are all written the same way" {
   many = List.filled(1000, reading(2, 1, true)).filter_map(one => Weighing.of(one))
-  expect summary(
-    Reconciliation { lines: [], unassigned: many },
-    List.filled(1000, reading(3, 1, false)),
-  ) == "0 of 0 species flagged, 1000 weighings unassigned, 1000 rejected.\n"
+  rejected = List.filled(1000, Rejection { reading: reading(3, 1, false), is_settled: false })
+  expect summary(Reconciliation { lines: [], unassigned: many, rejected })
+    == "0 of 0 species flagged, 1000 weighings unassigned, 1000 rejected, 1000 not weighed again.\n"
 }
 
 type CodeSize = Int where 1 <= it <= 10_000
@@ -84,8 +92,12 @@ test "a report grows only in step with what it lists" (drawn: CodeSizes) {
     SpeciesLine { species: weighing.species, totals: Totals {}, is_flagged: false }
   })
 
-  rejected = weighings.map(weighing => Reading { ..weighing, is_stable: false })
-  report = render("L-1", 10, Reconciliation { lines, unassigned: weighings }, rejected)
+  rejected = weighings.map(weighing => Rejection {
+    reading: Reading { ..weighing, is_stable: false },
+    is_settled: false,
+  })
+
+  report = render("L-1", 10, Reconciliation { lines, unassigned: weighings, rejected })
 
   code_bytes = sizes.sum(((species, form)) => 3 * species + 2 * form)
   expect code_bytes <= report.size <= code_bytes + 3 * sizes.size * 200

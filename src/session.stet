@@ -12,17 +12,6 @@ pub type Weighing = Reading where it.is_stable and it.grams >= 0
 
 pub data Weighed { accepted: List<Weighing>, rejected: List<Reading> }
 
-// A rejected weighing leaves nothing to weigh if it showed no weight, or if a later line has an
-// accepted weight for the same product.
-pub spec fn is_settled(rejected: Reading, accepted: [Weighing]) -> Bool {
-  rejected.grams <= 0 or any weighing in accepted {
-    weighing.line > rejected.line
-      and weighing.species == rejected.species
-      and weighing.form == rejected.form
-      and weighing.grams > 0
-  }
-}
-
 // The weighings that the scale has given so far, in order, whatever its library made of them.
 spec fn arrived() -> [Reading] { Scale.next.calls.filter_map(call => reading_from(call)) }
 

@@ -19,12 +19,22 @@ def model(estimates, factors, readings, tolerance):
     for species, grams in estimates:
         declared[species] = declared.get(species, 0) + grams
 
+    # The lines of the rejected weighings that are still to be weighed again, by product.
+    waiting = {}
+    for line, (status, species, form, grams) in enumerate(readings, start=2):
+        if grams > 0 and status == "US":
+            waiting.setdefault((species, form), []).append(line)
+        elif grams > 0:
+            waiting.pop((species, form), None)
+    not_weighed_again = {line for lines in waiting.values() for line in lines}
+
     for line, (status, species, form, grams) in enumerate(readings, start=2):
         row = f"{line} {species} {form} {kilograms(grams)}"
         faults = ["unstable"] * (status == "US") + ["negative"] * (grams < 0)
         factor = "1" if form == "whole" else factors.get((species, form))
         if faults:
-            rejected.append(f"{row} {' and '.join(faults)}")
+            mark = ", not weighed again" * (line in not_weighed_again)
+            rejected.append(f"{row} {' and '.join(faults)}{mark}")
         elif factor is None:
             unassigned.append(f"{row} no factor")
         else:
@@ -48,11 +58,12 @@ def model(estimates, factors, readings, tolerance):
         if rows:
             report += [f"{title} weighings", "Line Species Form Product kg Reason", *rows]
     noun = "weighing" if len(unassigned) == 1 else "weighings"
+    ending = f", {len(not_weighed_again)} not weighed again" if not_weighed_again else ""
     report.append(
         f"{flagged} of {len(lines)} species flagged, "
-        f"{len(unassigned)} {noun} unassigned, {len(rejected)} rejected."
+        f"{len(unassigned)} {noun} unassigned, {len(rejected)} rejected{ending}."
     )
-    return int(bool(flagged or unassigned)), [line.split() for line in report]
+    return int(bool(flagged or unassigned or not_weighed_again)), [line.split() for line in report]
 
 
 def write(name, lines):
@@ -92,6 +103,10 @@ def check(seed, species_count, weighing_count, max_grams):
 # Weights of a few grams often land exactly on a half gram, or on the tolerance.
 for seed in range(300):
     check(seed, species_count=1 + seed % 3, weighing_count=seed % 8, max_grams=6)
+
+# With one species and many weighings, a product is often weighed again.
+for seed in range(301, 400):
+    check(seed, species_count=1, weighing_count=20, max_grams=6)
 
 # Far more than any real landing.
 check(300, species_count=5000, weighing_count=100_000, max_grams=2_000_000)

@@ -1,0 +1,29 @@
+fn unstable(line: Int, grams: Int = 1) -> Reading {
+  Reading { line, species: "COD", form: "gutted", grams, is_stable: false }
+}
+
+fn stable(line: Int, species: Text = "COD", form: Text = "gutted", grams: Int = 1) -> Weighing {
+  Weighing(Reading { line, species, form, grams, is_stable: true })
+}
+
+fn settled(rejected: [Reading], accepted: [Weighing]) -> List<Bool> {
+  mark(rejected, accepted).map(rejection => rejection.is_settled)
+}
+
+test "one weighing settles all those before it, and none after it" {
+  expect settled([unstable(3), unstable(4), unstable(6)], [stable(2), stable(5)])
+    == [true, true, false]
+}
+
+test "another species, another form or an empty scale settles nothing" {
+  later = each(stable(3, species: "HAD"), stable(3, form: "whole"), stable(3, grams: 0))
+  expect settled([unstable(2)], [later]) == [false]
+}
+
+test "a weight of zero doesn't undo the weighing before it" {
+  expect settled([unstable(2)], [stable(3), stable(4, grams: 0)]) == [true]
+}
+
+test "only a weight of more than zero has to be weighed again" {
+  expect settled([unstable(2, -1), unstable(3, 0), unstable(4, 1)], []) == [true, true, false]
+}
