@@ -161,3 +161,37 @@ test "a rejected weighing passes if it's weighed again, or showed no weight" wit
     stdout,
   })
 }
+
+test "another trip's rows don't count" with scenarios {
+  stdout = """
+    Landing L-1, tolerance 10%
+
+    Species  Weighings  Logbook kg  Landed kg   Gap kg  Allowed kg  Result
+    COD              1      60.000    100.000  -40.000      10.000  FLAGGED
+
+    1 of 1 species flagged, 0 weighings unassigned, 0 rejected.
+
+    """
+  logbook_text = each(
+    "landing,species,live_kg\nL-1,COD,60\nL-2,COD,40\n",
+    "species,Landing,live_kg\nCOD,L-1,35\nCOD,L-2,40\nHAD,l-1,500\nCOD, L-1 ,25\n",
+  )
+  expect_outcome(logbook_text, "whole_cod.txt", CommandResult { exit_code: 1, stdout })
+}
+
+test "a logbook that only has other trips is refused" with scenarios {
+  expect_outcome(
+    "landing,species,live_kg\nL-1,COD,60\nL-2,COD,40\n",
+    "third_landing.txt",
+    refusal("logbook.csv: there's no row for the landing L-3"),
+    landing: "L-3",
+  )
+}
+
+test "a row that doesn't say which landing it's for is refused" with scenarios {
+  expect_outcome(
+    "landing,species,live_kg\nL-1,COD,60\n,COD,40\n",
+    "whole_cod.txt",
+    refusal("logbook.csv: line 3: an estimate needs a landing"),
+  )
+}
