@@ -8,6 +8,9 @@ from fractions import Fraction
 
 FORMS = ["whole", "gutted", "headed", "filleted"]
 
+# Each of these is easy to take for L-1.
+OTHER_LANDINGS = ["L-2", "l-1", "L-10", "L-", "L-01", "XL-1", "L- 1", "L-1 B"]
+
 
 def kilograms(grams):
     return f"{'-' if grams < 0 else ''}{abs(grams) // 1000}.{abs(grams) % 1000:03}"
@@ -71,6 +74,20 @@ def write(name, lines):
         file.writelines(f"{line}\n" for line in lines)
 
 
+def logbook_of_trips(rng, estimates, codes):
+    """Returns a logbook's lines, with L-1's estimates mixed among valid rows for other landings."""
+    rows = [(rng.choice(["L-1", " L-1", "L-1\t "]), *estimate) for estimate in estimates]
+    for _ in range(rng.randint(0, 4 * len(estimates))):
+        grams = rng.choice([0, 1, 1000, 2**63 - 1])
+        rows.append((rng.choice(OTHER_LANDINGS), rng.choice([rng.choice(codes), "BFT"]), grams))
+    rng.shuffle(rows)
+
+    headings = (rng.choice(["landing", " Landing "]), "species", "live_kg")
+    cells = [headings, *((landing, species, kilograms(grams)) for landing, species, grams in rows)]
+    order = rng.sample(range(3), 3)
+    return [",".join(row[column] for column in order) for row in cells]
+
+
 def check(seed, species_count, weighing_count, max_grams):
     rng = random.Random(seed)
     codes = [f"S{number}" for number in range(species_count)]
@@ -87,17 +104,21 @@ def check(seed, species_count, weighing_count, max_grams):
         for grams in rng.choices(range(-max_grams // 10, max_grams + 1), k=weighing_count)
     ]
 
-    write("logbook.csv", ["species,live_kg", *(f"{s},{kilograms(g)}" for s, g in estimates)])
     write("factors.csv", ["species,form,factor", *(f"{s},{f},{x}" for (s, f), x in factors.items())])
     write("session", ["OPEN L-1", *("%s %s %s %d g" % reading for reading in readings), "CLOSE"])
     arguments = "L-1 --logbook logbook.csv --factors factors.csv --scale session --tolerance"
-    run = subprocess.run(
-        [os.environ["PROGRAM"], *arguments.split(), tolerance], capture_output=True, text=True
-    )
-
-    actual = run.returncode, [line.split() for line in run.stdout.splitlines() if line]
     expected = model(estimates, factors, readings, tolerance)
-    assert actual == expected, f"seed {seed}: {run.stderr}{run.stdout[:2000]}"
+
+    # The model never sees other landings' rows, since they must make no difference.
+    one_trip = ["species,live_kg", *(f"{s},{kilograms(g)}" for s, g in estimates)]
+    for logbook in [one_trip, logbook_of_trips(rng, estimates, codes)]:
+        write("logbook.csv", logbook)
+        run = subprocess.run(
+            [os.environ["PROGRAM"], *arguments.split(), tolerance], capture_output=True, text=True
+        )
+
+        actual = run.returncode, [line.split() for line in run.stdout.splitlines() if line]
+        assert actual == expected, f"seed {seed}, {logbook[:5]}: {run.stderr}{run.stdout[:2000]}"
 
 
 # Weights of a few grams often land exactly on a half gram, or on the tolerance.
