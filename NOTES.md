@@ -1,8 +1,6 @@
 # Notes
 
 ## Open questions about the spec
-- **Should the logbook be checked against the landing?** Today it isn't. All of its rows count, even if
-  a column says that they're another trip's. The alternative is a required `landing` column.
 - **Should a species with an unassigned weighing get a verdict?** Today its line is judged on its other
   weighings, and can say "ok", though the exit code is 1. The alternative is to mark it incomplete.
 - **Should a CSV file's other columns be refused?** Today they're ignored. So under the headings
@@ -27,11 +25,12 @@
 3. No fish is lost or counted twice: every weighing is on exactly one species line, or is listed as
    unassigned.
 4. An unstable or negative weighing is rejected as it arrives, and never reaches a total.
-5. Every species in the logbook has a line, with all that was declared for it. A species that's neither
-   in the logbook nor landed has none.
+5. Every species in this landing's logbook rows has a line, with all that they declare for it. A species
+   that's neither in those rows nor landed has none.
 6. No report is made from part of a session, or from another landing's.
 7. A landing exits with 0 only if nothing is flagged, nothing is unassigned, and no weighing is marked
    as not weighed again.
+8. A valid logbook row that names another landing never changes this landing's figures.
 
 ## Other rules that a user would notice
 - Species and forms match in any ASCII case, and spaces around them are ignored. A landing's name has
@@ -40,6 +39,7 @@
 - An invisible character that isn't a space is part of a code, so two lines may look like one species.
 - CSV columns may be in any order, and spaces around a heading or a cell are ignored. A file is refused
   if it names any column twice, even one that isn't used, or if a row has too many or too few cells.
+- A CSV row whose cells are all blank is skipped, so it doesn't count as a row with an empty landing.
 - A factor table is refused if it gives one product two different factors, or whole fish any factor
   but 1.
 - A number with too many decimals is refused, and never rounded, unless the extra ones are zeros.

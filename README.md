@@ -45,8 +45,11 @@ light that box is.
 | 2 | An input is wrong or can't be read, or the report can't be written. |
 
 ## Inputs
-- **`--logbook`** is one trip's CSV, with the columns `species` and `live_kg` (up to 3 decimals). Rows
-  for the same species are added up.
+- **`--logbook`** is a CSV with the columns `species` and `live_kg` (up to 3 decimals). Rows for the
+  same species are added up. If it also has a `landing` column, only the rows that name this landing
+  count, matched exactly apart from surrounding spaces. It's then refused if any row has an empty landing
+  or is otherwise invalid, whichever landing it's for, or if no row is for this landing. To declare
+  nothing, write a row of 0 kg. Without that column, all rows count.
 - **`--factors`** is a CSV with the columns `species`, `form` and `factor` (at least 1, with up to 6
   decimals). Any form can be listed, and `whole` needs no row. The factors in example/ are only samples.
 - **`--tolerance`** is a percentage of the landed weight, such as `10` or `7.5`.
@@ -61,9 +64,12 @@ light that box is.
 
 ## What's proved, checked and tested
 Proved, for all inputs:
-- **Reading.** Each row found in the logbook becomes one estimate, of exactly the weight written. Each
-  row found in the factors gives its product exactly the factor written, and only whole fish get a
-  factor that no row gives. Two codes match exactly when only ASCII case or surrounding spaces differ.
+- **The logbook.** Each row found for this landing becomes one estimate, of exactly the weight written,
+  and a row that names another landing never does. Once it's split into rows, the logbook is accepted
+  exactly when they're all valid and, if it has a `landing` column, one of them is for this landing.
+- **Factors and codes.** Each row found in the factors gives its product exactly the factor written, and
+  only whole fish get a factor that no row gives. Two codes match exactly when only ASCII case or
+  surrounding spaces differ.
 - **The session.** The weighings come from one session, opened under the landing's name. Each that the
   scale's library reports is kept once, in order, with its line, species, form, weight and stability.
   It's accepted exactly when it's stable and not negative. No report is printed until the library has
@@ -72,7 +78,7 @@ Proved, for all inputs:
 - **Live weight** is the product weight times the factor, rounded half up to a gram, and is never less
   than the product weight.
 - **The lines.** Every accepted weighing is on exactly one species line, or is unassigned because it
-  has no factor. A species has one line if it's in the logbook or has a weighing with a factor, and
+  has no factor. A species has one line if it has an estimate or a weighing with a factor, and
   otherwise none. The lines are in order of species, and a line's totals are the sums for that species
   alone. Totaling only refuses a landing if a species weighs more than 2^63 - 1 grams.
 - **The flag.** A species is flagged exactly when its gap exceeds the tolerance percentage of its
@@ -101,7 +107,8 @@ program with a library that misjudges weighings, and sees it stop.
 Only tested:
 - All of the Rust code, which includes reading the scale's lines, and refusing an unfinished session or
   another landing's. It's also only tested that it's given the file after `--scale`.
-- Splitting a CSV file into rows and cells, and that a valid file is accepted.
+- Splitting a CSV file into rows and cells, trimming them and finding its columns, `landing` included,
+  and that a valid file is accepted.
 - Reading the command line, and the exit code for a wrong one.
 - The rest of the report's text: the headings, laying rows out as text, the cells of an unassigned or
   rejected weighing's row, the summary, and that the report grows only in step with its inputs.

@@ -10,30 +10,100 @@ type Kilograms = Decimal(3)  // Its units are grams.
 
 // The last line says that the units are grams, since the code shares the type Kilograms.
 spec fn is_read_as(row: sheet.Row, estimate: Estimate) -> Bool {
-  row.cells is [species, live_kg]
+  row.cells is [species, live_kg, ..]
     and estimate.species == codes.species(species)
     and Kilograms.read(live_kg) is some(weight)
     and estimate.live == weight.units
     and weight.text() == fixed_point_text(estimate.live, 3)
 }
 
-pub fn parse(text: Str) -> List<Estimate> {
-  // Each row is one estimate, of exactly the weight that's written there.
-  claim if succeeds {
-    last sheet.rows(source, columns) returned rows
-      and source == text
-      and columns == ["species", "live_kg"]
-      and result.size == rows.size
-      and every i in 0..rows.size { is_read_as(rows[i], result[i]) }
+// A row has a third cell if the logbook has a landing column.
+spec fn rows_for(landing: Str, rows: [sheet.Row]) -> [sheet.Row] {
+  rows.filter(row => if row.cells is [_, _, named] { named == landing } else { true })
+}
+
+spec fn are_read_as(rows: [sheet.Row], estimates: [Estimate]) -> Bool {
+  estimates.size == rows.size and every i in 0..rows.size { is_read_as(rows[i], estimates[i]) }
+}
+
+spec fn is_valid(row: sheet.Row) -> Bool {
+  row.cells is [species, live_kg, ..]
+    and codes.species(species) != ""
+    and Kilograms.read(live_kg) is some(weight)
+    and weight >= 0
+    and if row.cells is [_, _, named] { named != "" } else { true }
+}
+
+// Wherever a row for another landing is put, `parse` makes its estimates from the same rows.
+pub proof fn another_landings_row_changes_nothing(
+  landing: Str,
+  above: [sheet.Row],
+  other: sheet.Row,
+  below: [sheet.Row],
+) {
+  require other.cells is [_, _, named] and named != landing
+
+  claim rows_for(landing, above + [other] + below) == rows_for(landing, above + below)
+}
+
+// Returns this landing's estimates. Every row has to be valid, whichever landing it's for.
+pub fn parse(text: Str, landing: Str) -> List<Estimate> {
+  claim before sheet.has_column(source, column) { source == text and column == "landing" }
+  claim before sheet.rows(source, columns) {
+    source == text
+      and last sheet.has_column returned names_landings
+      and if names_landings {
+        columns == ["species", "live_kg", "landing"]
+      } else {
+        columns == ["species", "live_kg"]
+      }
   }
 
-  sheet.rows(text, ["species", "live_kg"]).map(row => {
-    species = codes.species(row.cells[0])
-    if species.is_empty() { fail invalid_line(row.line, "an estimate needs a species") }
-    live = parse_kilograms(row.cells[1])
-      else fail invalid_line(row.line, "live_kg must be 0 or more, with at most 3 decimals")
-    Estimate { species, live }
-  })
+  // Each of this landing's rows is one estimate, of exactly the weight that's written there, and no
+  // other row is.
+  claim if succeeds {
+    last sheet.rows returned rows and are_read_as(rows_for(landing, rows), result)
+  }
+
+  // Once it's split into rows, it's accepted exactly if they're all valid, and it isn't just a
+  // logbook of other trips.
+  claim after sheet.rows(_, columns) returned rows {
+    succeeds
+      == ((every row in rows { is_valid(row) })
+        and (columns.size == 2 or rows_for(landing, rows).size > 0))
+  }
+
+  names_landings = sheet.has_column(text, "landing")
+  var columns: List<Str> = ["species", "live_kg"]
+  if names_landings { columns.push("landing") }
+
+  rows = sheet.rows(text, columns)
+  var estimates = List<Estimate>()
+  for at, row in rows {
+    invariant are_read_as(rows_for(landing, rows[..at]), estimates)
+
+    estimate = parse_estimate(row)
+    if names_landings {
+      if row.cells[2].is_empty() { fail invalid_line(row.line, "an estimate needs a landing") }
+      if row.cells[2] != landing { continue }
+    }
+
+    estimates.push(estimate)
+  }
+
+  if names_landings and estimates.is_empty() {
+    fail sheet.Invalid { message: "there's no row for the landing {landing}" }
+  }
+
+  estimates
+}
+
+fn parse_estimate(row: sheet.Row) -> Estimate {
+  species = codes.species(row.cells[0])
+  if species.is_empty() { fail invalid_line(row.line, "an estimate needs a species") }
+  live = parse_kilograms(row.cells[1])
+    else fail invalid_line(row.line, "live_kg must be 0 or more, with at most 3 decimals")
+  Estimate { species, live }
 }
 
 fn parse_kilograms(cell: Str) -> Grams? { Grams.of((try Kilograms.read(cell)).units) }

@@ -1,5 +1,5 @@
 test "each row is an estimate in grams" {
-  expect parse("haul,species,live_kg\n1,COD,1200\n1,had,0.001\n2,COD,80.5\n2,POK,0\n") == [
+  expect parse("haul,species,live_kg\n1,COD,1200\n1,had,0.001\n2,COD,80.5\n2,POK,0\n", "L-1") == [
     Estimate { species: "COD", live: 1_200_000 },
     Estimate { species: "HAD", live: 1 },
     Estimate { species: "COD", live: 80_500 },
@@ -7,13 +7,40 @@ test "each row is an estimate in grams" {
   ]
 }
 
-test "a boat may declare nothing" { expect parse("species,live_kg\n").is_empty() }
+test "a boat may declare nothing" { expect parse("species,live_kg\n", "L-1").is_empty() }
 
 test "an estimate that isn't a weight is refused" {
   expect parse(
-    "species,live_kg\nCOD,{each("", "lots", "-1", "0.0005", "1e16")}"
+    "species,live_kg\nCOD,{each("", "lots", "-1", "0.0005", "1e16")}",
+    "L-1",
   ) fails sheet.Invalid { message: "line 2: live_kg must be 0 or more, with at most 3 decimals" }
-  expect parse("species,live_kg\n,5") fails sheet.Invalid {
+  expect parse("species,live_kg\n,5", "L-1") fails sheet.Invalid {
     message: "line 2: an estimate needs a species",
   }
+}
+
+test "only the rows that name this landing exactly are its estimates" {
+  text =
+    "landing,species,live_kg\nL-1,COD,1\nl-1,COD,2\nL-10,COD,3\n,,\n\u{a0}L-1 ,HAD,0\nL-,COD,4\n"
+  expect parse(text, "L-1")
+    == [Estimate { species: "COD", live: 1000 }, Estimate { species: "HAD", live: 0 }]
+}
+
+test "an invalid row is refused, whichever landing it's for" {
+  (row, reason) = each(
+    (",COD,5", "an estimate needs a landing"),
+    (" \u{a0},COD,5", "an estimate needs a landing"),
+    ("L-2,,5", "an estimate needs a species"),
+    ("L-2,COD,-5", "live_kg must be 0 or more, with at most 3 decimals"),
+  )
+  text = "landing,species,live_kg\nL-1,COD,60\n{row}\n"
+  expect parse(text, each("L-1", "L-2", "")) fails sheet.Invalid(error)
+    and error.message == "line 3: {reason}"
+}
+
+test "a logbook with a landing column needs a row for this landing, even if it has no others" {
+  expect parse(
+    "landing,species,live_kg\n{each("", ",,\n", "L-2,COD,5\n")}",
+    "L-1",
+  ) fails sheet.Invalid { message: "there's no row for the landing L-1" }
 }

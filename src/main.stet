@@ -15,7 +15,7 @@ import ./weights { Tolerance }
 // Compares a logbook's estimates with what crossed the dockside scale.
 data Options {
   landing: Text,         // the landing's name, as the scale gives it
-  logbook: cli.File,     // CSV with the columns species and live_kg
+  logbook: cli.File,     // CSV with the columns species and live_kg, and optionally landing
   factors: cli.File,     // CSV with the columns species, form and factor
   scale: cli.File,       // the scale's output for this landing
   tolerance: Tolerance,  // the allowed gap, as a percentage of the landed weight
@@ -66,7 +66,10 @@ fn run(options: Options) -> Bool {
 
   // Each input is the one that the command line names. A claim can't see which file a grant is for,
   // so that's only tested for the scale.
-  claim before logbook.parse(text) { was_read_from(options.logbook, text) }
+  claim before logbook.parse(text, landing) {
+    was_read_from(options.logbook, text) and landing == options.landing
+  }
+
   claim before factors.parse(text) { was_read_from(options.factors, text) }
   claim before session.weigh_landing(_, landing) {
     landing == options.landing and session.weigh_landing never called
@@ -124,7 +127,7 @@ fn run(options: Options) -> Bool {
       or io.write_stdout failed _)
 
   // These come first, so that a mistake in one is found before the unloading and not after it.
-  estimates = read_sheet(options.logbook, text => logbook.parse(text))
+  estimates = read_sheet(options.logbook, text => logbook.parse(text, options.landing))
   published = read_sheet(options.factors, text => factors.parse(text))
 
   weighed = session.weigh_landing(grants.readable(options.scale.path()), options.landing) catch e {

@@ -18,9 +18,23 @@ pub fn rows(text: Str, columns: [Str]) -> List<Row> {
     every row in result { row.cells.size == columns.size }
   }
 
-  read_rows(text, columns) catch csv.ParseError(e) {
-    fail invalid_line(e.line, "{e.kind.message()}")
-  }
+  read_rows(text, columns) catch csv.ParseError(e) { fail invalid_csv(e) }
+}
+
+// Only reads the first row.
+pub fn has_column(text: Str, column: Str) -> Bool {
+  reader = read_headings(text) catch e { fail invalid_csv(e) }
+  reader.names.any(name => name == column)
+}
+
+fn invalid_csv(error: csv.ParseError) -> Invalid {
+  invalid_line(error.line, "{error.kind.message()}")
+}
+
+fn read_headings(text: Str) -> csv.Reader {
+  var reader = csv.named_reader(text, ',')
+  reader.rename_columns(name => unicode.trim(name).lower_ascii())
+  reader
 }
 
 fn read_rows(text: Str, columns: [Str]) -> List<Row> {
@@ -28,8 +42,7 @@ fn read_rows(text: Str, columns: [Str]) -> List<Row> {
     every row in result { row.cells.size == columns.size }
   }
 
-  var reader = csv.named_reader(text, ',')
-  reader.rename_columns(name => unicode.trim(name).lower_ascii())
+  var reader = read_headings(text)
   positions = columns.map(column => {
     reader.names.find_where(name => name == column)
       else fail Invalid { message: "the first row has no column named {column}" }

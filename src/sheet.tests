@@ -57,3 +57,11 @@ test "a space can't hide that a column is named twice" {
     message: "line 1: two columns have the same name",
   }
 }
+
+test "a column that may be left out is found like any other" {
+  expect has_column(each("b", "a,B\n", "\u{feff}b,a\r\n1,2\r\n", "a,\" b\u{a0}\"\n"), "b")
+  expect not has_column(each("", "a,bb\n", "a\nb\n"), "b")
+  expect has_column("b,a,B\n", "b") fails Invalid {
+    message: "line 1: two columns have the same name",
+  }
+}
