@@ -195,3 +195,52 @@ test "a row that doesn't say which landing it's for is refused" with scenarios {
     refusal("logbook.csv: line 3: an estimate needs a landing"),
   )
 }
+
+test "a species with an unassigned weighing is incomplete, unless it's flagged" with scenarios {
+  stdout = """
+    Landing L-1, tolerance 10%
+
+    Species  Weighings  Logbook kg  Landed kg  Gap kg  Allowed kg  Result
+    COD              1     100.000    100.000   0.000      10.000  INCOMPLETE
+    HAD              1      60.000     50.000  10.000       5.000  FLAGGED
+    POK              1      30.000     30.000   0.000       3.000  ok
+
+    Unassigned weighings
+    Line  Species  Form    Product kg  Reason
+       3  COD      headed     300.000  no factor
+       5  HAD      headed       7.000  no factor
+
+    1 of 3 species flagged, 2 weighings unassigned, 0 rejected.
+
+    """
+  expect_outcome("species,live_kg\nCOD,100\nHAD,60\nPOK,30\n", "headed.txt", CommandResult {
+    exit_code: 1,
+    stdout,
+  })
+}
+
+test "a species with a weighing that's not weighed again is incomplete" with scenarios {
+  stdout = """
+    Landing L-1, tolerance 10%
+
+    Species  Weighings  Logbook kg  Landed kg  Gap kg  Allowed kg  Result
+    COD              3     137.000    137.000   0.000      13.700  INCOMPLETE
+
+    Unassigned weighings
+    Line  Species  Form    Product kg  Reason
+       8  LIN      gutted       9.100  no factor
+
+    Rejected weighings
+    Line  Species  Form    Product kg  Reason
+       3  COD      gutted      40.000  unstable, not weighed again
+       5  COD      gutted      41.000  unstable, not weighed again
+       7  LIN      gutted       9.000  unstable
+
+    0 of 1 species flagged, 1 weighing unassigned, 3 rejected, 2 not weighed again.
+
+    """
+  expect_outcome("species,live_kg\nCOD,137\n", "partly_weighed_again.txt", CommandResult {
+    exit_code: 1,
+    stdout,
+  })
+}
