@@ -9,7 +9,13 @@ import ./weights { Grams, Tolerance, exact_live_weight, exceeds_tolerance }
 // Both weights are live weights.
 pub data Totals { estimated: Grams = 0, landed: Grams = 0, weighing_count: Size = 0 }
 
-pub data SpeciesLine { species: Text, totals: Totals, is_flagged: Bool }
+// A line is incomplete if some of its species crossed the dock, and isn't in its totals.
+pub data SpeciesLine {
+  species: Text,
+  totals: Totals,
+  is_flagged: Bool,
+  is_incomplete: Bool = false,
+}
 
 // The lines are in order of species, and the other two lists in order of arrival.
 pub data Reconciliation {
@@ -52,6 +58,12 @@ spec fn is_declared_or_landed(
 ) -> Bool {
   estimates.any(estimate => estimate.species == species)
     or count_for(species, weighings, factors) > 0
+}
+
+spec fn is_left_out(species: Text, unassigned: [Weighing], rejected: [Rejection]) -> Bool {
+  (any weighing in unassigned { weighing.species == species }) or any rejection in rejected {
+    rejection.reading.species == species and not rejection.is_settled
+  }
 }
 
 pub fn reconcile(
@@ -112,6 +124,23 @@ pub fn reconcile(
 
   // A rejected weighing is only listed. Any accepted one can settle it, even if that's unassigned.
   claim if succeeds { rejections.are_marked(result.rejected, rejected, weighings) }
+
+  // A line is incomplete exactly if its species has a weighing that's unassigned or not weighed
+  // again.
+  claim if succeeds {
+    every line in result.lines {
+      line.is_incomplete == is_left_out(line.species, result.unassigned, result.rejected)
+    }
+  }
+
+  // Any other line was judged on every accepted weighing of its species.
+  claim if succeeds {
+    every line in result.lines {
+      line.is_incomplete
+        or line.totals.weighing_count
+          == weighings.count(weighing => weighing.species == line.species)
+    }
+  }
 
   // A landing is only refused if one species' total really is too large.
   claim if fails TooHeavy { species } {

@@ -78,7 +78,10 @@ fn species_row(line: SpeciesLine, tolerance: Tolerance) -> List<Text> {
     and shows(result[3], line.totals.landed)
     and shows(result[4], gap)
     and shows(result[5], allowed)
-    and result[6] == if line.is_flagged { "FLAGGED" } else { "ok" }
+
+  claim (result[6] == "FLAGGED") == line.is_flagged
+    and (result[6] == "INCOMPLETE") == (not line.is_flagged and line.is_incomplete)
+    and (result[6] == "ok") == (not line.is_flagged and not line.is_incomplete)
 
   // For a line that `reconcile` made, the verdict agrees with the two figures that are beside it.
   claim if line.is_flagged

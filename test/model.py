@@ -30,6 +30,7 @@ def model(estimates, factors, readings, tolerance):
         elif grams > 0:
             waiting.pop((species, form), None)
     not_weighed_again = {line for lines in waiting.values() for line in lines}
+    incomplete = {species for species, _ in waiting}
 
     for line, (status, species, form, grams) in enumerate(readings, start=2):
         row = f"{line} {species} {form} {kilograms(grams)}"
@@ -40,6 +41,7 @@ def model(estimates, factors, readings, tolerance):
             rejected.append(f"{row} {' and '.join(faults)}{mark}")
         elif factor is None:
             unassigned.append(f"{row} no factor")
+            incomplete.add(species)
         else:
             live = math.floor(grams * Fraction(factor) + Fraction(1, 2))
             landed.setdefault(species, []).append(live)
@@ -52,7 +54,8 @@ def model(estimates, factors, readings, tolerance):
         is_flagged = abs(estimate - total) > allowed
         flagged += is_flagged
         figures = " ".join(map(kilograms, [estimate, total, estimate - total, math.floor(allowed)]))
-        lines.append(f"{species} {len(weights)} {figures} {'FLAGGED' if is_flagged else 'ok'}")
+        verdict = "FLAGGED" if is_flagged else "INCOMPLETE" if species in incomplete else "ok"
+        lines.append(f"{species} {len(weights)} {figures} {verdict}")
 
     report = [f"Landing L-1, tolerance {tolerance}%"]
     if lines:
