@@ -1,8 +1,6 @@
 # Notes
 
 ## Open questions about the spec
-- **Should a species with an unassigned weighing get a verdict?** Today its line is judged on its other
-  weighings, and can say "ok", though the exit code is 1. The alternative is to mark it incomplete.
 - **Should a CSV file's other columns be refused?** Today they're ignored. So under the headings
   `species,live_kg,note`, the row `COD,1,500` is 1 kg with the note "500". Refusing other columns would
   catch that, and would also refuse logbooks that list their hauls.
@@ -31,6 +29,8 @@
 7. A landing exits with 0 only if nothing is flagged, nothing is unassigned, and no weighing is marked
    as not weighed again.
 8. A valid logbook row that names another landing never changes this landing's figures.
+9. A line says `ok` only if its species is within tolerance, and has no weighing that's unassigned or not
+   weighed again.
 
 ## Other rules that a user would notice
 - Species and forms match in any ASCII case, and spaces around them are ignored. A landing's name has

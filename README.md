@@ -38,6 +38,9 @@ and form, also of more than zero grams. That one may be unassigned, and it settl
 ones. **The scale doesn't identify boxes,** so another box of the same product also settles it, however
 light that box is.
 
+A line that isn't flagged says `INCOMPLETE` in place of `ok` if its species has a weighing that's
+unassigned or not weighed again. Its figures leave that weighing out, and it isn't counted as flagged.
+
 | Exit code | Meaning |
 |-|-|
 | 0 | Nothing is flagged, unassigned or marked as not weighed again. |
@@ -85,6 +88,9 @@ Proved, for all inputs:
   landed weight, which is exactly when the size of "Gap kg" is above "Allowed kg".
 - **Weighing again.** Each rejected weighing is marked as not weighed again exactly by the rule above,
   going by the line numbers that the scale's library gives.
+- **The verdict.** A flagged line says `FLAGGED`. Any other says `INCOMPLETE` if its species has a
+  weighing that's unassigned or not weighed again, and otherwise `ok`. A line that says `ok` counts every
+  accepted weighing of its species.
 - **The tables.** The species table is laid out from one row for each line, whose cells have that
   line's verdict and its figures to the gram. The other two are laid out from one row for each
   unassigned or rejected weighing. Each table is in the report unless it has no rows.

@@ -10,12 +10,7 @@ import ./weights { Grams, Tolerance, exact_live_weight, exceeds_tolerance }
 pub data Totals { estimated: Grams = 0, landed: Grams = 0, weighing_count: Size = 0 }
 
 // A line is incomplete if some of its species crossed the dock, and isn't in its totals.
-pub data SpeciesLine {
-  species: Text,
-  totals: Totals,
-  is_flagged: Bool,
-  is_incomplete: Bool = false,
-}
+pub data SpeciesLine { species: Text, totals: Totals, is_flagged: Bool, is_incomplete: Bool }
 
 // The lines are in order of species, and the other two lists in order of arrival.
 pub data Reconciliation {
@@ -150,7 +145,8 @@ pub fn reconcile(
   var by_species = total_estimates(estimates)
   unassigned = add_weighings(edit by_species, weighings, factors)
   marked = rejections.mark(rejected, weighings)
-  Reconciliation { lines: species_lines(by_species, tolerance), unassigned, rejected: marked }
+  lines = species_lines(by_species, incomplete_species(unassigned, marked), tolerance)
+  Reconciliation { lines, unassigned, rejected: marked }
 }
 
 // What a species has so far, which is nothing if it has no entry.
@@ -257,7 +253,25 @@ fn add_weighings(
   unassigned
 }
 
-fn species_lines(by_species: Map<Text, Totals>, tolerance: Tolerance) -> List<SpeciesLine> {
+fn incomplete_species(unassigned: [Weighing], rejected: [Rejection]) -> Set<Text> {
+  claim every species: Text {
+    result.has(species) == is_left_out(species, unassigned, rejected)
+  }
+
+  var incomplete = Set<Text>()
+  for weighing in unassigned { incomplete.add(weighing.species) }
+  for rejection in rejected {
+    if not rejection.is_settled { incomplete.add(rejection.reading.species) }
+  }
+
+  incomplete
+}
+
+fn species_lines(
+  by_species: Map<Text, Totals>,
+  incomplete: Set<Text>,
+  tolerance: Tolerance,
+) -> List<SpeciesLine> {
   claim every species, _ in by_species { result.any(line => line.species == species) }
   claim every i in 0..result.size {
     every j in 0..i { result[j].species != result[i].species }
@@ -267,6 +281,7 @@ fn species_lines(by_species: Map<Text, Totals>, tolerance: Tolerance) -> List<Sp
   claim every line in result {
     by_species.get(line.species) == line.totals
       and line.is_flagged == exceeds_tolerance(line.totals.estimated, line.totals.landed, tolerance)
+      and line.is_incomplete == incomplete.has(line.species)
   }
 
   claim result.sum(line => line.totals.weighing_count) == counted(by_species)
@@ -275,6 +290,7 @@ fn species_lines(by_species: Map<Text, Totals>, tolerance: Tolerance) -> List<Sp
     species,
     totals,
     is_flagged: weights.is_flagged(totals.estimated, totals.landed, tolerance),
+    is_incomplete: incomplete.has(species),
   })
 
   lines.sorted_by(line => line.species[..])

@@ -13,7 +13,12 @@ fn line(
   count: Size,
   is_flagged: Bool,
 ) -> SpeciesLine {
-  SpeciesLine { species, totals: Totals { estimated, landed, weighing_count: count }, is_flagged }
+  SpeciesLine {
+    species,
+    totals: Totals { estimated, landed, weighing_count: count },
+    is_flagged,
+    is_incomplete: false,
+  }
 }
 
 test "every form and every haul of a species goes on one line" {
@@ -74,4 +79,16 @@ test "a rejected weighing is in no total and gets no line, and an unassigned one
       Rejection { reading: ling, is_settled: true },
     ],
   }
+}
+
+test "only its own unassigned or unsettled weighings make a line incomplete" {
+  estimates = ["COD", "HAD", "POK"].map(species => Estimate { species, live: 5 })
+  weighings = [weighing("COD", "filleted", 0), weighing("POK", "whole", 5)]
+  haddock = Reading { line: 1, species: "HAD", form: "whole", grams: 9, is_stable: false }
+  rejected = [haddock, Reading { ..haddock, species: "POK" }]
+  expect reconcile(estimates, weighings, rejected, published(), 100).lines == [
+    SpeciesLine { ..line("COD", 5, 0, 0, true), is_incomplete: true },
+    SpeciesLine { ..line("HAD", 5, 0, 0, true), is_incomplete: true },
+    line("POK", 5, 5, 1, false),
+  ]
 }

@@ -97,7 +97,7 @@ fn species_row(line: SpeciesLine, tolerance: Tolerance) -> List<Text> {
     kilograms(totals.landed),
     kilograms(totals.estimated - totals.landed),
     kilograms(weights.allowed_gap(totals.landed, tolerance)),
-    if line.is_flagged { "FLAGGED" } else { "ok" },
+    if line.is_flagged { "FLAGGED" } else if line.is_incomplete { "INCOMPLETE" } else { "ok" },
   ]
 }
 

@@ -18,11 +18,13 @@ test "a report has the species, and every weighing that was left out of them" {
         species: "COD",
         totals: Totals { estimated: 1075, landed: 1001, weighing_count: 2 },
         is_flagged: false,
+        is_incomplete: false,
       },
       SpeciesLine {
         species: "HAD",
         totals: Totals { estimated: 924, landed: 1000, weighing_count: 1 },
         is_flagged: true,
+        is_incomplete: false,
       },
     ],
     unassigned: [reading(3, 20_000, true)],
@@ -89,7 +91,12 @@ test "a report grows only in step with what it lists" (drawn: CodeSizes) {
   }))
 
   lines = weighings.map(weighing => {
-    SpeciesLine { species: weighing.species, totals: Totals {}, is_flagged: false }
+    SpeciesLine {
+      species: weighing.species,
+      totals: Totals {},
+      is_flagged: false,
+      is_incomplete: true,
+    }
   })
 
   rejected = weighings.map(weighing => Rejection {
