@@ -93,7 +93,9 @@ Proved, for all inputs:
   accepted weighing of its species.
 - **The tables.** The species table is laid out from one row for each line, whose cells have that
   line's verdict and its figures to the gram. The other two are laid out from one row for each
-  unassigned or rejected weighing. Each table is in the report unless it has no rows.
+  unassigned or rejected weighing. Each table is in the report unless it has no rows. Every row is
+  written once, in order, however long its cells are: as the next line of what the library's
+  `unicode.format_table` made of the ordinary rows, or as what it made of that row alone.
 - **The command.** The logbook and the factors are the files that its options name. They're reconciled,
   whole, with all the weighings at the given tolerance. The report is made from that result, and is
   all that's printed on standard output.
@@ -116,7 +118,8 @@ Only tested:
 - Splitting a CSV file into rows and cells, trimming them and finding its columns, `landing` included,
   and that a valid file is accepted.
 - Reading the command line, and the exit code for a wrong one.
-- The rest of the report's text: the headings, laying rows out as text, the cells of an unassigned or
-  rejected weighing's row, the summary, and that the report grows only in step with its inputs.
+- That `unicode.format_table` gives one line for each row, with its cells. It has no claims.
+- The rest of the report's text: the headings, the cells of an unassigned or rejected weighing's row,
+  the summary, and that the report grows only in step with its inputs.
 
 test/model.py compares whole reports with an independent model, on up to 100,000 weighings.

@@ -244,3 +244,22 @@ test "a species with a weighing that's not weighed again is incomplete" with sce
     stdout,
   })
 }
+
+test "a flagged species with a very long code is in the report" with scenarios {
+  stdout = """
+    Landing L-1, tolerance 10%
+
+    Species  Weighings  Logbook kg  Landed kg  Gap kg  Allowed kg  Result
+    COD              1     100.000    100.000   0.000      10.000  ok
+    XXXXXXXXXXXXXXXXXXXXXXXXXXXXXXXXXXXXXXXXXXXXXXXXXXXXXXXXXXXXXXXXX  0  5.000  0.000  5.000  0.000  FLAGGED
+    ZZZ              1       2.000      2.000   0.000       0.200  ok
+
+    1 of 3 species flagged, 0 weighings unassigned, 0 rejected.
+
+    """
+  expect_outcome(
+    "species,live_kg\nZZZ,2\nXXXXXXXXXXXXXXXXXXXXXXXXXXXXXXXXXXXXXXXXXXXXXXXXXXXXXXXXXXXXXXXXX,5\nCOD,100\n",
+    "two_species.txt",
+    CommandResult { exit_code: 1, stdout },
+  )
+}

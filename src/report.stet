@@ -158,13 +158,35 @@ const max_aligned_bytes = 64
 
 fn is_aligned(row: [Text]) -> Bool { row.all(cell => cell.size <= max_aligned_bytes) }
 
+// One piece of text for each row, in order. An aligned row's is the next of `aligned_lines`, and
+// any other's is the library's layout of that row alone.
+spec fn laid_out(rows: [List<Text>], aligned_lines: [Str], alignments: [unicode.Align]) -> [u8] {
+  row = rows.last() else return []
+  above = rows[..rows.size - 1]
+  laid_out(above, aligned_lines, alignments)
+    + if is_aligned(row) {
+      (aligned_lines.get(above.count(each => is_aligned(each))) else "").bytes + "\n"
+    } else {
+      unicode.format_table([row], alignments).bytes
+    }
+}
+
 // A row with a very long cell is shown whole, but out of line with the others. Padding them all to
 // match it would make the report grow with the square of its inputs.
 fn lay_out(rows: [List<Text>], alignments: [unicode.Align]) -> Text {
+  claim result.bytes == laid_out(
+    rows,
+    unicode.format_table(rows.filter(row => is_aligned(row)), alignments).lines(),
+    alignments,
+  )
+
   aligned = unicode.format_table(rows.filter(row => is_aligned(row)), alignments)
   aligned_lines = aligned.lines()
   var text = "", next = 0
-  for row in rows {
+  for at, row in rows {
+    invariant next == rows[..at].count(each => is_aligned(each))
+    invariant text.bytes == laid_out(rows[..at], aligned_lines, alignments)
+
     if is_aligned(row) {
       text.add("{aligned_lines[next]}\n")
       next += 1
