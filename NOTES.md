@@ -1,18 +1,7 @@
 # Notes
 
 ## Open questions about the spec
-- **Should a CSV file's other columns be refused?** Today they're ignored. So under the headings
-  `species,live_kg,note`, the row `COD,1,500` is 1 kg with the note "500". Refusing other columns would
-  catch that, and would also refuse logbooks that list their hauls.
-- **Which scale?** The spec names no make and no protocol. The Rust library reads a session as the
-  lines of text that README.md describes. A real scale's driver would replace src/scale.rs, but the
-  sandbox can't open a serial port, so its output would have to be copied to a file or a named pipe.
-- **What's the tolerance, and what are the factors?** The spec gives neither, so nothing is built in.
-  The officer passes both on every run, and one tolerance applies to all species.
-- **Is each weighing rounded, or each total?** Each weighing is, so a line is the sum of its weighings.
-- **Which weighings are unassigned?** Those that aren't whole and have no published factor for their
-  species and form. A species that the logbook leaves out isn't unassigned: it gets a line, with an
-  estimate of zero, so that undeclared catch is flagged (at any tolerance below 100%).
+None.
 
 ## Rules that must always hold
 1. A weighing's live weight is its product weight times its published factor, in whole grams, rounded
@@ -33,6 +22,12 @@
    weighed again.
 
 ## Other rules that a user would notice
+- Each weighing is rounded, so a line is the sum of its weighings.
+- A weighing is unassigned if it isn't whole, and has no published factor for its species and form.
+- A species that's landed but not declared gets a line with an estimate of zero, so it's flagged at any
+  tolerance below 100%.
+- No tolerance or factor is built in. Both are passed on every run, and one tolerance applies to all
+  species.
 - Species and forms match in any ASCII case, and spaces around them are ignored. A landing's name has
   to match the scale's exactly.
 - On the scale's lines, a landing's name, a species and a form are one word each.

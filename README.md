@@ -65,6 +65,9 @@ unassigned or not weighed again. Its figures leave that weighing out, and it isn
       US COD gutted 398100 g
       CLOSE
 
+Other columns in either CSV file are ignored, so **don't write a comma in a number.** Under the headings
+`species,live_kg,note`, the row `COD,1,500` is read as 1 kg, with the note "500".
+
 ## What's proved, checked and tested
 Proved, for all inputs:
 - **The logbook.** Each row found for this landing becomes one estimate, of exactly the weight written,

@@ -44,3 +44,8 @@ test "a logbook with a landing column needs a row for this landing, even if it h
     "L-1",
   ) fails sheet.Invalid { message: "there's no row for the landing L-1" }
 }
+
+test "other columns are ignored, even if a comma in a number spills into one" {
+  expect parse("species,live_kg,note\nCOD,1,500\n", "L-1")
+    == [Estimate { species: "COD", live: 1000 }]
+}
