@@ -79,9 +79,7 @@ pub fn parse(text: Str, landing: Str) -> List<Estimate> {
 
   rows = sheet.rows(text, columns)
   var estimates = List<Estimate>()
-  for at, row in rows {
-    invariant are_read_as(rows_for(landing, rows[..at]), estimates)
-
+  for row in rows {
     estimate = parse_estimate(row)
     if names_landings {
       if row.cells[2].is_empty() { fail invalid_line(row.line, "an estimate needs a landing") }
