@@ -90,7 +90,7 @@ Proved, for all inputs:
 - **The flag.** A species is flagged exactly when its gap exceeds the tolerance percentage of its
   landed weight, which is exactly when the size of "Gap kg" is above "Allowed kg".
 - **Weighing again.** Each rejected weighing is marked as not weighed again exactly by the rule above,
-  going by the line numbers that the scale's library gives.
+  going by the line numbers that the scale's library gives. Showing the mark in its row is only tested.
 - **The verdict.** A flagged line says `FLAGGED`. Any other says `INCOMPLETE` if its species has a
   weighing that's unassigned or not weighed again, and otherwise `ok`. A line that says `ok` counts every
   accepted weighing of its species.
@@ -99,9 +99,9 @@ Proved, for all inputs:
   unassigned or rejected weighing. Each table is in the report unless it has no rows. Every row is
   written once, in order, however long its cells are: as the next line of what the library's
   `unicode.format_table` made of the ordinary rows, or as what it made of that row alone.
-- **The command.** The logbook and the factors are the files that its options name. They're reconciled,
-  whole, with all the weighings at the given tolerance. The report is made from that result, and is
-  all that's printed on standard output.
+- **The command.** The logbook and the factors are the files that its options name. All of this
+  landing's estimates are reconciled with all the factors and weighings, at the given tolerance. The
+  report is made from that result, and is all that's printed on standard output.
 - **The exit code,** for a valid command line, is 2 exactly when reading, weighing, totaling or writing
   failed. Otherwise the whole report was written, and it's 1 if anything is flagged, unassigned or not
   weighed again, and 0 if nothing is. It's never 0 while a species that the scale showed any weight of

@@ -8,14 +8,10 @@ pub data Rejection { reading: Reading, is_settled: Bool }
 // A rejected weighing leaves nothing to weigh if it showed no weight, or if a later line has an
 // accepted weight for the same product.
 pub spec fn is_settled(rejected: Reading, accepted: [Weighing]) -> Bool {
-  rejected.grams <= 0 or is_weighed_after(rejected.line, rejected.species, rejected.form, accepted)
-}
-
-spec fn is_weighed_after(line: Int, species: Str, form: Str, accepted: [Weighing]) -> Bool {
-  any weighing in accepted {
-    weighing.line > line
-      and weighing.species == species
-      and weighing.form == form
+  rejected.grams <= 0 or any weighing in accepted {
+    weighing.line > rejected.line
+      and weighing.species == rejected.species
+      and weighing.form == rejected.form
       and weighing.grams > 0
   }
 }
