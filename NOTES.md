@@ -14,12 +14,17 @@ None.
 4. An unstable or negative weighing is rejected as it arrives, and never reaches a total.
 5. Every species in this landing's logbook rows has a line, with all that they declare for it. A species
    that's neither in those rows nor landed has none.
-6. No report is made from part of a session, or from another landing's.
+6. No landing's figures are made from part of a session, or from another landing's.
 7. A landing exits with 0 only if nothing is flagged, nothing is unassigned, and no weighing is marked
    as not weighed again.
 8. A valid logbook row that names another landing never changes this landing's figures.
 9. A line says `ok` only if its species is within tolerance, and has no weighing that's unassigned or not
    weighed again.
+10. A day's report overlooks nothing: every landing that the logbook or a file names has exactly one row,
+    and every session file is in exactly one of the two tables, once.
+11. In a day's report, a landing is `ok` exactly when it has one file, and a run for it alone would exit
+    with 0.
+12. Another landing's files or valid logbook rows never change a landing's figures or result.
 
 ## Other rules that a user would notice
 - Each weighing is rounded, so a line is the sum of its weighings.
@@ -39,11 +44,17 @@ None.
   but 1.
 - A number with too many decimals is refused, and never rounded, unless the extra ones are zeros.
 - An option that's given twice is refused. Two logbooks or sessions aren't combined.
-- A code of any length is shown whole. If it's over 64 bytes, its row isn't lined up with the others.
+- A code or a name of any length is shown whole. If it's over 64 bytes, its row isn't lined up with the
+  others. A long reason for refusing a file doesn't put its row out of line.
 - A stable weighing of zero grams is accepted.
 - A line from the scale that can't be understood, or anything after CLOSE, refuses the whole session,
   since it might be a weighing. Blank lines are skipped.
 - There's no time limit on a session, and a named pipe's writer has to close it after CLOSE.
-- The name after `--scale` has to be UTF-8, and can't be a shell's `<(…)`.
+- The name after `--scale` or `--day` has to be UTF-8, and can't be a shell's `<(…)`.
+- The name of a file in a day's folder needn't be UTF-8. Its other bytes are shown as U+FFFD.
+- A file in a day's folder that can't be opened is refused with the system's message, and belongs to no
+  landing. Nor does a link, even to a valid session.
+- If a species' total is too large, even in the logbook, that landing's file is refused and the day goes
+  on. A landing's totals over all species have no such limit.
 - "Allowed kg" is rounded down to a gram, so a species is flagged exactly when the size of the gap
   shown is above it.
