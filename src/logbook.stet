@@ -81,11 +81,7 @@ pub fn parse(text: Str, landing: Str) -> List<Estimate> {
   var estimates = List<Estimate>()
   for row in rows {
     estimate = parse_estimate(row)
-    if names_landings {
-      if row.cells[2].is_empty() { fail invalid_line(row.line, "an estimate needs a landing") }
-      if row.cells[2] != landing { continue }
-    }
-
+    if names_landings and parse_landing(row) != landing { continue }
     estimates.push(estimate)
   }
 
@@ -94,6 +90,39 @@ pub fn parse(text: Str, landing: Str) -> List<Estimate> {
   }
 
   estimates
+}
+
+// Returns the estimates of each landing that a row names.
+pub fn parse_day(text: Str) -> Map<Text, List<Estimate>> {
+  claim before sheet.rows(source, columns) {
+    source == text and columns == ["species", "live_kg", "landing"]
+  }
+
+  // A landing gets just the estimates that `parse` gives it, and has no entry if that finds no row.
+  claim if succeeds {
+    last sheet.rows returned rows and every landing: Text {
+      result.has(landing) == (rows_for(landing, rows).size > 0)
+        and are_read_as(rows_for(landing, rows), result.get(landing) else [])
+    }
+  }
+
+  // Once it's split into rows, it's accepted exactly if they're all valid, even if there are none.
+  claim after sheet.rows(_, _) returned rows {
+    succeeds == every row in rows { is_valid(row) }
+  }
+
+  var by_landing = Map<Text, List<Estimate>>()
+  for row in sheet.rows(text, ["species", "live_kg", "landing"]) {
+    estimate = parse_estimate(row)
+    by_landing.get_or_insert(parse_landing(row), []).push(estimate)
+  }
+
+  by_landing
+}
+
+fn parse_landing(row: sheet.Row) -> Str {
+  if row.cells[2].is_empty() { fail invalid_line(row.line, "an estimate needs a landing") }
+  row.cells[2]
 }
 
 fn parse_estimate(row: sheet.Row) -> Estimate {

@@ -36,6 +36,7 @@ test "an invalid row is refused, whichever landing it's for" {
   text = "landing,species,live_kg\nL-1,COD,60\n{row}\n"
   expect parse(text, each("L-1", "L-2", "")) fails sheet.Invalid(error)
     and error.message == "line 3: {reason}"
+  expect parse_day(text) fails sheet.Invalid(refusal) and refusal.message == "line 3: {reason}"
 }
 
 test "a logbook with a landing column needs a row for this landing, even if it has no others" {
@@ -48,4 +49,19 @@ test "a logbook with a landing column needs a row for this landing, even if it h
 test "other columns are ignored, even if a comma in a number spills into one" {
   expect parse("species,live_kg,note\nCOD,1,500\n", "L-1")
     == [Estimate { species: "COD", live: 1000 }]
+}
+
+test "a day's logbook gives each landing its own estimates" {
+  text = "landing,species,live_kg\nL-1,COD,1\nl-1,COD,2\n,,\n L-1 ,had,0\n"
+  expect parse_day(text) == Map.of_pairs([
+    ("L-1", parse(text, "L-1")),
+    ("l-1", [Estimate { species: "COD", live: 2000 }]),
+  ])
+}
+
+test "a day's logbook needs a landing column, and may have no rows" {
+  expect parse_day("landing,species,live_kg\n").is_empty()
+  expect parse_day("species,live_kg\n{each("", "COD,1\n")}") fails sheet.Invalid {
+    message: "the first row has no column named landing",
+  }
 }
