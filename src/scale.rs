@@ -15,30 +15,58 @@
 mod stet;
 
 use std::error::Error;
+use std::ffi::OsStr;
 use std::fs::File;
 use std::io::{BufRead, BufReader};
+use std::os::unix::ffi::OsStrExt;
+use std::path::Path;
 use stet::{Arrival, Reading, ScaleError};
 
 pub struct Session {
     output: BufReader<File>,
     line_number: i64,
+    landing: String,
 }
 
 impl Session {
     pub fn open(output: &str, landing: &str) -> Result<Session, Box<dyn Error>> {
+        let session = Session::begin(Path::new(output))?;
+        let opened = &session.landing;
+        if opened != landing {
+            return Err(session.invalid(&format!("this session is for {opened}, not {landing}")));
+        }
+
+        Ok(session)
+    }
+
+    pub fn open_in(folder: &str, name: &[u8]) -> Result<Session, Box<dyn Error>> {
+        let output = Path::new(folder).join(OsStr::from_bytes(name));
+
+        // This comes first, since even opening a pipe would wait for its writer.
+        if !output.symlink_metadata().map_err(|e| failure(e.to_string()))?.is_file() {
+            return Err(failure("not a plain file".into()));
+        }
+
+        Session::begin(&output)
+    }
+
+    /// Reads as far as the OPEN line.
+    fn begin(output: &Path) -> Result<Session, Box<dyn Error>> {
         let file = File::open(output).map_err(|e| failure(e.to_string()))?;
-        let mut session = Session { output: BufReader::new(file), line_number: 0 };
+        let mut session =
+            Session { output: BufReader::new(file), line_number: 0, landing: String::new() };
         let Some(line) = session.next_line()? else {
             return Err(failure("the scale opened no session".into()));
         };
 
         match words(&line)[..] {
-            ["OPEN", opened] if opened == landing => Ok(session),
-            ["OPEN", opened] => {
-                Err(session.invalid(&format!("this session is for {opened}, not {landing}")))
-            }
+            ["OPEN", landing] => Ok(Session { landing: landing.into(), ..session }),
             _ => Err(session.invalid("expected OPEN and the landing's name")),
         }
+    }
+
+    pub fn landing(&self) -> String {
+        self.landing.clone()
     }
 
     pub fn next(&mut self) -> Result<Arrival, Box<dyn Error>> {

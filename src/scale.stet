@@ -11,11 +11,18 @@ pub data ScaleError { message: Text }
 // The open session for one landing.
 pub foreign type Session
 
-// A session lasts as long as the unloading does, so neither call has a time limit.
+// A session lasts as long as the unloading does, so no call has a time limit.
 pub port Scale {
   // Fails unless `output` begins the session for this landing.
   Session.open(output: grants.Readable, landing: Str) within forever
     -> ok(Session) | failed(ScaleError)
+
+  // Opens a plain file in `folder`, whichever landing it's for. A file's name needn't be UTF-8.
+  Session.open_in(folder: grants.Readable, name: [u8]) within forever
+    -> ok(Session) | failed(ScaleError)
+
+  // The landing that the OPEN line names.
+  Session.landing(self) readonly -> Text
 
   // Nothing is proved about Rust, so its verdict on each weighing is checked here as it arrives.
   // An answer that breaks either claim is a bug in the library, and stops the program.

@@ -12,6 +12,12 @@ pub type Weighing = Reading where it.is_stable and it.grams >= 0
 
 pub data Weighed { accepted: List<Weighing>, rejected: List<Reading> }
 
+// What an entry in a day's folder turned out to hold.
+pub type Contents =
+  | unopened(ScaleError)
+  | broken(landing: Text, ScaleError)
+  | complete(landing: Text, Weighed)
+
 // The weighings that the scale has given so far, in order, whatever its library made of them.
 spec fn arrived() -> [Reading] { Scale.next.calls.filter_map(call => reading_from(call)) }
 
@@ -40,6 +46,56 @@ pub fn weigh_landing(output: grants.Readable, landing: Str) -> Weighed {
   claim Scale.open.calls.size == 1
   claim before Scale.open(_, name) { name == landing }
 
+  // A session is only refused if the library refused it, or gave no usable answer.
+  claim if fails {
+    not Scale.open returned :ok(_) or any Scale.next(_) returned answer { answer is not :ok(_) }
+  }
+
+  // The result is all that the session gave.
+  claim take_weighings.calls.size <= 1
+  claim never uses Scale.next except [take_weighings]
+  claim if succeeds { last take_weighings returned taken and result == taken }
+
+  var session = match Session.open(output, landing) {
+    :ok(opened) => opened
+    :failed(error) => fail error
+    :malformed => fail broken_answer()
+    :timed_out | :canceled => fail no_answer()
+  }
+
+  take_weighings(edit session)
+}
+
+// Reads the session in one of the folder's entries, whichever landing it's for.
+pub fn weigh_entry(folder: grants.Readable, name: [u8]) -> Contents {
+  // It opens one session, and that's this entry's.
+  claim Scale.open_in.calls.size == 1
+  claim before Scale.open_in(_, entry) { entry == name }
+
+  // Once it's open, it belongs to the landing that it names, and is read as a single landing's is.
+  claim match result {
+    :unopened(_) => Scale.open_in never returned :ok(_)
+    :broken(landing, error) => Scale.landing returned landing and take_weighings failed error
+    :complete(landing, weighed) =>
+      Scale.landing returned landing and last take_weighings returned taken and weighed == taken
+  }
+
+  claim take_weighings.calls.size <= 1
+  claim never uses Scale.next except [take_weighings]
+
+  var session = match Session.open_in(folder, name) {
+    :ok(opened) => opened
+    :failed(error) => return :unopened(error)
+    :malformed => return :unopened(broken_answer())
+    :timed_out | :canceled => return :unopened(no_answer())
+  }
+
+  landing = session.landing()
+  weighed = take_weighings(edit session) catch error { return :broken(landing, error) }
+  :complete(landing, weighed)
+}
+
+fn take_weighings(edit session: Session) -> Weighed {
   // There's no result until the scale has closed the session.
   claim if succeeds { last Scale.next returned :ok(:closed) }
 
@@ -50,7 +106,7 @@ pub fn weigh_landing(output: grants.Readable, landing: Str) -> Weighed {
 
   // A session is only refused if the library refused it, or gave no usable answer.
   claim if fails {
-    not Scale.open returned :ok(_) or any Scale.next(_) returned answer { answer is not :ok(_) }
+    any Scale.next(_) returned answer { answer is not :ok(_) }
   }
 
   // Every call before the last one brought a weighing, and each of those was kept.
@@ -67,13 +123,6 @@ pub fn weigh_landing(output: grants.Readable, landing: Str) -> Weighed {
   // No good weighing is rejected.
   claim if succeeds {
     every reading in result.rejected { not reading.is_stable or reading.grams < 0 }
-  }
-
-  var session = match Session.open(output, landing) {
-    :ok(opened) => opened
-    :failed(error) => fail error
-    :malformed => fail broken_answer()
-    :timed_out | :canceled => fail no_answer()
   }
 
   var weighed = Weighed { accepted: [], rejected: [] }

@@ -68,3 +68,26 @@ test "a session that isn't known to be open gives no result" {
   expect weigh_mixed() fails ScaleError { .. }
   expect Scale.next never called
 }
+
+fn weigh_named(name: Str) -> Contents { weigh_entry(grants.readable("testdata/sessions"), name) }
+
+test "an entry in a folder gives its landing, and the same weighings" {
+  expect weigh_named("mixed.txt") == :complete("L-1", weigh_mixed())
+  expect weigh_named("third_landing.txt") is :complete("L-3", _)
+}
+
+test "an entry that's refused after its OPEN line still belongs to that landing" {
+  expect weigh_named("unclosed.txt") == :broken("L-1", ScaleError {
+    message: "the session wasn't closed, so weighings may be missing",
+  })
+}
+
+test "an entry that can't be opened belongs to no landing" {
+  expect weigh_entry(grants.readable("testdata"), "sessions")
+    == :unopened(ScaleError { message: "not a plain file" })
+  expect weigh_named("gone.txt") is :unopened(error) and error.message.starts_with("No such file")
+
+  Scale.open_in.answer_next(each(:malformed, :timed_out, :canceled))
+  expect weigh_named("mixed.txt") is :unopened(_)
+  expect Scale.next never called
+}
