@@ -9,6 +9,9 @@ import ./weights { Grams, Tolerance, exact_live_weight, exceeds_tolerance }
 // Both weights are live weights.
 pub data Totals { estimated: Grams = 0, landed: Grams = 0, weighing_count: Size = 0 }
 
+// It's negative if more was landed than declared.
+pub fn Totals.gap(self) -> Int { @estimated - @landed }
+
 // A line is incomplete if some of its species crossed the dock, and isn't in its totals.
 pub data SpeciesLine { species: Text, totals: Totals, is_flagged: Bool, is_incomplete: Bool }
 

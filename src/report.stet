@@ -95,7 +95,7 @@ fn species_row(line: SpeciesLine, tolerance: Tolerance) -> List<Text> {
     "{totals.weighing_count}",
     kilograms(totals.estimated),
     kilograms(totals.landed),
-    kilograms(totals.estimated - totals.landed),
+    kilograms(totals.gap()),
     kilograms(weights.allowed_gap(totals.landed, tolerance)),
     if line.is_flagged { "FLAGGED" } else if line.is_incomplete { "INCOMPLETE" } else { "ok" },
   ]

@@ -1,0 +1,67 @@
+import ./reconcile { Totals }
+import ./rejections { Rejection }
+import ./session { Weighing }
+import ./weights { Grams }
+
+fn flagged(species: Text, estimated: Grams, landed: Grams) -> SpeciesLine {
+  totals = Totals { estimated, landed }
+  SpeciesLine { species, totals, is_flagged: true, is_incomplete: false }
+}
+
+fn within_tolerance(species: Text, estimated: Grams, landed: Grams) -> SpeciesLine {
+  SpeciesLine { ..flagged(species, estimated, landed), is_flagged: false }
+}
+
+fn headed(species: Text, grams: Grams) -> Weighing {
+  Reading { line: 2, species, form: "headed", grams, is_stable: true }
+}
+
+fn unstable(species: Text, grams: Int, is_settled: Bool) -> Rejection {
+  reading = Reading { line: 3, species, form: "whole", grams, is_stable: false }
+  Rejection { reading, is_settled }
+}
+
+fn doubt_of(lines: List<SpeciesLine>, unassigned: List<Weighing>) -> i128 {
+  by_species(Reconciliation { lines, unassigned, rejected: [] })
+}
+
+test "what's unassigned or not weighed again is in doubt, whether or not its species has a line" {
+  reconciliation = Reconciliation {
+    lines: [within_tolerance("COD", 105, 100)],
+    unassigned: [headed("COD", 1), headed("LIN", 20)],
+    rejected: [unstable("BFT", 300, false), unstable("COD", 4000, true), unstable("COD", -5, true)],
+  }
+
+  expect uncounted(reconciliation) == 321
+  expect by_species(reconciliation) == 321
+}
+
+test "only the larger of a positive gap and its own species' uncounted weight counts" {
+  cod = flagged("COD", 400, 100)
+  expect doubt_of([cod], [headed("COD", 200)]) == 300
+  expect doubt_of([cod], [headed("COD", 200), headed("COD", 150)]) == 350
+  expect doubt_of([cod], [headed("HAD", 200)]) == 500
+}
+
+test "a negative gap is added to the uncounted weight, and cancels no other gap" {
+  cod = flagged("COD", 50, 100)
+  expect doubt_of([cod], [headed("COD", 200)]) == 250
+  expect doubt_of([cod, flagged("HAD", 100, 50)], []) == 100
+}
+
+test "the weight in doubt may be more than any one total can" {
+  most = Int.max_value()
+  expect doubt_of([flagged("COD", 0, most)], [headed("COD", most), headed("COD", most)])
+    == i128(most) * 3
+}
+
+test "the worst species is a flagged one, and the first on a tie" {
+  lines = [
+    within_tolerance("BSS", 1090, 1000),
+    flagged("COD", 10, 0),
+    flagged("HAD", 50, 100),
+    flagged("POK", 150, 100),
+  ]
+  expect worst_species(lines) == lines[2]
+  expect worst_species(lines[..1]) is none
+}
