@@ -36,14 +36,6 @@ fn read_sheet<T: Owned>(file: cli.File, parse: fn(Str) -> T fails sheet.Invalid)
   parse(text) catch e { fail Failure { message: "{file.text()}: {e.message}" } }
 }
 
-// A weighing that's unassigned or not weighed again needs an officer too, since it could hide any
-// amount of catch.
-fn needs_attention(reconciliation: Reconciliation) -> Bool {
-  reconciliation.lines.any(line => line.is_flagged)
-    or not reconciliation.unassigned.is_empty()
-    or reconciliation.rejected.any(rejection => not rejection.is_settled)
-}
-
 spec fn is_all_clear(reconciliation: Reconciliation, weighed: Weighed) -> Bool {
   reconciliation.unassigned.size == 0
     and (every line in reconciliation.lines { not line.is_flagged })
@@ -137,12 +129,12 @@ fn run(options: Options) -> Bool {
   reconciliation = reconcile.reconcile(
     estimates, weighed.accepted, weighed.rejected, published, options.tolerance,
   ) catch e {
-    fail Failure { message: "the total weight of {e.species} is too large" }
+    fail Failure { message: e.message() }
   }
 
   text = report.render(options.landing, options.tolerance, reconciliation)
   io.write_stdout(text) catch e { fail Failure { message: "the report is incomplete: {e}" } }
-  needs_attention(reconciliation)
+  reconciliation.needs_attention()
 }
 
 fn main() -> u8 {

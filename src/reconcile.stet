@@ -22,8 +22,18 @@ pub data Reconciliation {
   rejected: List<Rejection>,
 }
 
+// A weighing that's unassigned or not weighed again needs an officer too, since it could hide any
+// amount of catch.
+pub fn Reconciliation.needs_attention(self) -> Bool {
+  @lines.any(line => line.is_flagged)
+    or not @unassigned.is_empty()
+    or @rejected.any(rejection => not rejection.is_settled)
+}
+
 // A species' total doesn't fit in an Int.
 pub data TooHeavy { species: Text }
+
+pub fn TooHeavy.message(self) -> Text { "the total weight of {@species} is too large" }
 
 spec fn has_factor(weighing: Weighing, factors: Factors) -> Bool {
   factors.find(weighing.species, weighing.form) is not none
