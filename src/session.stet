@@ -18,6 +18,13 @@ pub type Contents =
   | broken(landing: Text, ScaleError)
   | complete(landing: Text, Weighed)
 
+pub fn Contents.landing(self) -> Text? {
+  match self {
+    :unopened(_) => none
+    :broken(landing, _) | :complete(landing, _) => landing
+  }
+}
+
 // The weighings that the scale has given so far, in order, whatever its library made of them.
 spec fn arrived() -> [Reading] { Scale.next.calls.filter_map(call => reading_from(call)) }
 
