@@ -156,7 +156,10 @@ fn reading_row(reading: Reading, reason: Str) -> List<Text> {
 // No figure is this long, and nor is any real code.
 const max_aligned_bytes = 64
 
-fn is_aligned(row: [Text]) -> Bool { row.all(cell => cell.size <= max_aligned_bytes) }
+// The last cell may be any length. It's aligned left in every table, so nothing is padded to match.
+fn is_aligned(row: [Text]) -> Bool {
+  row.is_empty() or row[..row.size - 1].all(cell => cell.size <= max_aligned_bytes)
+}
 
 // One piece of text for each row, in order. An aligned row's is the next of `aligned_lines`, and
 // any other's is the library's layout of that row alone.

@@ -116,6 +116,12 @@ test "a row with a very long cell keeps its place, and the others stay in line" 
     == "Code   kg\n{long}  1\nA     200\n"
 }
 
+test "a very long last cell leaves its row in line, and the others as they were" {
+  long = "x".repeat(65)
+  expect lay_out([["File", "Reason"], ["a", long], ["b", "short"]], [])
+    == "File  Reason\na     {long}\nb     short\n"
+}
+
 test "every row is laid out once, in order, whatever is in it" (drawn: List<(Bool, Text)>) {
   rows: List<List<Text>> = List.filled_by(drawn.size, at => {
     (is_long, code) = drawn[at]
@@ -128,5 +134,6 @@ test "every row is laid out once, in order, whatever is in it" (drawn: List<(Boo
 }
 
 test "a very long code can't send commands to the terminal either" {
-  expect not lay_out([["\u{1b}[2J".repeat(20)]], []).has(0x1b)
+  code = "\u{1b}[2J".repeat(20)
+  expect not lay_out([[code], [code, "end"]], []).has(0x1b)
 }
