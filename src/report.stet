@@ -176,7 +176,7 @@ spec fn laid_out(rows: [List<Text>], aligned_lines: [Str], alignments: [unicode.
 
 // A row with a very long cell is shown whole, but out of line with the others. Padding them all to
 // match it would make the report grow with the square of its inputs.
-fn lay_out(rows: [List<Text>], alignments: [unicode.Align]) -> Text {
+pub fn lay_out(rows: [List<Text>], alignments: [unicode.Align]) -> Text {
   claim result.bytes == laid_out(
     rows,
     unicode.format_table(rows.filter(row => is_aligned(row)), alignments).lines(),
@@ -211,7 +211,7 @@ fn summary(reconciliation: Reconciliation) -> Text {
 }
 
 // Shows every gram, so that a gap never looks to be within what's allowed when it isn't.
-fn kilograms(grams: i128) -> Text {
+pub fn kilograms(grams: i128) -> Text {
   claim shows(result, grams)
 
   size = if grams < 0 { -grams } else { grams }

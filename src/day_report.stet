@@ -1,0 +1,61 @@
+// The report that an officer chooses a day's inspections from.
+import ./day { Day, Refusal }
+import ./landing_row { Row }
+import ./report { kilograms, lay_out }
+import ./weights { Tolerance }
+
+pub fn render(tolerance: Tolerance, ranked: Day) -> Text {
+  percent = tolerance.text().without_trailing_zeros()
+  var sections: List<Text> = ["Day's landings, tolerance {percent}%\n"]
+  if not ranked.rows.is_empty() { sections.push(landings_table(ranked.rows)) }
+  if not ranked.refusals.is_empty() { sections.push(refusals_table(ranked.refusals)) }
+  sections.push(summary(ranked))
+  sections.join("\n")
+}
+
+fn landings_table(landings: [Row]) -> Text {
+  var rows: List<List<Text>> = [
+    [
+      "Landing", "File", "Logbook kg", "Landed kg", "In doubt kg", "Worst species", "Gap kg",
+      "Result",
+    ],
+  ]
+  for landing in landings { rows.push(landing_cells(landing)) }
+
+  lay_out(rows, [:left, :left, :right, :right, :right, :left, :right, :left])
+}
+
+fn landing_cells(row: Row) -> List<Text> {
+  [
+    row.landing,
+    row.file?.utf8_lossy() else "-",
+    weight_cell(row.declared),
+    weight_cell(row.landed),
+    weight_cell(row.in_doubt),
+    row.worst?.species else "-",
+    weight_cell(row.worst.map(line => i128(line.totals.gap()))),
+    row.verdict.label,
+  ]
+}
+
+fn weight_cell(weight: i128?) -> Text {
+  if weight is some(grams) { kilograms(grams) } else { "-" }
+}
+
+fn refusals_table(refusals: [Refusal]) -> Text {
+  var rows: List<List<Text>> = [["File", "Landing", "Reason"]]
+  for refusal in refusals { rows.push(refusal_cells(refusal)) }
+
+  "Refused files\n" + lay_out(rows, [:left, :left, :left])
+}
+
+fn refusal_cells(refusal: Refusal) -> List<Text> {
+  [refusal.file.utf8_lossy(), refusal.landing else "-", refusal.reason]
+}
+
+fn summary(ranked: Day) -> Text {
+  not_ok = ranked.rows.count(row => row.verdict != :ok)
+  refused = ranked.refusals.size
+  noun = if refused == 1 { "file" } else { "files" }
+  "{not_ok} of {ranked.rows.size} landings need attention, {refused} {noun} refused.\n"
+}
