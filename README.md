@@ -1,10 +1,11 @@
 # Catch landing reconciliation
 
 Compares a boat's logbook with what crossed the dockside scale. It converts each weighing to live
-weight, totals each species, and flags those whose estimate is out by more than the tolerance.
+weight, totals each species, and flags those whose estimate is out by more than the tolerance. It can
+also rank a whole day's landings for inspection.
 
 ## Running it
-Building needs Stet, cargo and a C compiler. Keep the folder main.foreign beside the program.
+Building needs Stet, cargo and a C compiler, on Linux or a Mac. Keep the folder main.foreign beside the program.
 
     stet build
     tmp/main L-0042 --logbook example/logbook.csv --factors example/factors.csv \
@@ -46,6 +47,60 @@ unassigned or not weighed again. Its figures leave that weighing out, and it isn
 | 0 | Nothing is flagged, unassigned or marked as not weighed again. |
 | 1 | A species is flagged, or a weighing is unassigned or not weighed again. |
 | 2 | An input is wrong or can't be read, or the report can't be written. |
+
+## A day's landings
+`--day FOLDER` takes the place of the landing's name and `--scale`. The logbook is taken to cover that day
+alone. It needs a `landing` column, and may have no rows.
+
+    tmp/main --day example/day --logbook example/day.csv --factors example/factors.csv --tolerance 10
+
+```
+Day's landings, tolerance 10%
+
+Landing  File      Logbook kg  Landed kg  In doubt kg  Worst species   Gap kg  Result
+L-0045   -             80.000          -            -  -                    -  REFUSED
+L-0044   -            250.000          -      250.000  -                    -  NOT WEIGHED
+L-0042   0600.txt    1325.000   1430.991       82.837  HAD            -58.037  FLAGGED
+L-0043   0715.txt     110.000    117.000        0.000  -                    -  ok
+
+Refused files
+File      Landing  Reason
+0840.txt  L-0045   the session wasn't closed, so weighings may be missing
+
+3 of 4 landings need attention, 1 file refused.
+```
+
+Each entry in the folder is one session, unless its name begins with a dot. If it starts with a valid OPEN
+line, it belongs to that landing. A refused file doesn't stop the day, and gets the first reason that
+applies:
+1. `not a plain file`, for a subfolder, link or pipe, which isn't read.
+2. `more than one session for this landing`, for each such file, finished or not.
+3. The message that a run for that landing alone would give for its session or its totals.
+
+Each landing that the logbook or a file names has a row, with the first result that applies. *Uncounted*
+weight is the product weight of the weighings that are unassigned or not weighed again.
+
+| Result | When | Weight in doubt |
+|-|-|-|
+| REFUSED | One of its files is refused | Unknown |
+| NOT WEIGHED | It has no file | All that it declared |
+| NO LOGBOOK | It has no logbook row | Its landed live weight, plus uncounted |
+| FLAGGED | A species is flagged | By species |
+| INCOMPLETE | A weighing is unassigned or not weighed again | By species |
+| ok | Otherwise | Zero |
+
+"By species" adds up each species' uncounted weight and, if it's flagged, the size of its gap. If that gap
+is positive, the two may be the same fish, so only the larger counts. The worst species is the flagged one
+with the largest size of gap, or on a tie the first in order of species.
+
+REFUSED rows come first and ok rows last. The rest go by weight in doubt, largest first. Ties go by the
+bytes of the landing's name, and refused files by the bytes of theirs.
+
+| Exit code | Meaning |
+|-|-|
+| 0 | Every row is ok and no file is refused, even on an empty day. |
+| 1 | A row isn't ok, or a file is refused. |
+| 2 | The command line, the logbook or the factors are wrong, the folder can't be listed, or the report can't be written. |
 
 ## Inputs
 - **`--logbook`** is a CSV with the columns `species` and `live_kg` (up to 3 decimals). Rows for the

@@ -1,8 +1,11 @@
 // reconcile LANDING --logbook FILE --factors FILE --scale FILE --tolerance PERCENT
+// reconcile --day FOLDER --logbook FILE --factors FILE --tolerance PERCENT
 import cli
 import grants
 import io
 import system
+import ./day { SessionFile }
+import ./day_report
 import ./factors
 import ./logbook
 import ./reconcile { Reconciliation }
@@ -14,10 +17,11 @@ import ./weights { Tolerance }
 
 // Compares a logbook's estimates with what crossed the dockside scale.
 data Options {
-  landing: Text,         // the landing's name, as the scale gives it
+  landing: Text?,        // the landing's name, as the scale gives it
   logbook: cli.File,     // CSV with the columns species and live_kg, and optionally landing
   factors: cli.File,     // CSV with the columns species, form and factor
-  scale: cli.File,       // the scale's output for this landing
+  scale: cli.File?,      // the scale's output for this landing (required with LANDING)
+  day: cli.File?,        // rank all the sessions in a folder, in place of LANDING and --scale
   tolerance: Tolerance,  // the allowed gap, as a percentage of the landed weight
 }
 
@@ -26,6 +30,7 @@ Options is cli.Cli {
   logbook as "--logbook FILE",
   factors as "--factors FILE",
   scale as "--scale FILE",
+  day as "--day FOLDER",
   tolerance as "--tolerance PERCENT"
 }
 
@@ -34,6 +39,10 @@ type Failure { message: Text }
 fn read_sheet<T: Owned>(file: cli.File, parse: fn(Str) -> T fails sheet.Invalid) -> T {
   text = io.read_text(file.path()) catch e { fail Failure { message: "{e.unquoted()}" } }
   parse(text) catch e { fail Failure { message: "{file.text()}: {e.message}" } }
+}
+
+fn print_report(text: Str) {
+  io.write_stdout(text) catch e { fail Failure { message: "the report is incomplete: {e}" } }
 }
 
 spec fn is_all_clear(reconciliation: Reconciliation, weighed: Weighed) -> Bool {
@@ -51,7 +60,7 @@ spec fn was_read_from(file: cli.File, text: Str) -> Bool {
 }
 
 // Prints the report, and returns whether the landing needs attention.
-fn run(options: Options) -> Bool {
+fn run_landing(options: Options, name: Text, scale: Path) -> Bool {
   // Nothing is printed until the scale has given the whole session.
   claim before io.write_stdout(_) { session.weigh_landing returned _ }
   claim never uses Console except [io.write_stdout]
@@ -59,12 +68,12 @@ fn run(options: Options) -> Bool {
   // Each input is the one that the command line names. A claim can't see which file a grant is for,
   // so that's only tested for the scale.
   claim before logbook.parse(text, landing) {
-    was_read_from(options.logbook, text) and landing == options.landing
+    was_read_from(options.logbook, text) and landing == name
   }
 
   claim before factors.parse(text) { was_read_from(options.factors, text) }
   claim before session.weigh_landing(_, landing) {
-    landing == options.landing and session.weigh_landing never called
+    landing == name and session.weigh_landing never called
   }
 
   // What's reconciled is all that was read, and nothing else.
@@ -81,7 +90,7 @@ fn run(options: Options) -> Bool {
 
   // The report is of that result, and it's printed once, whole.
   claim before report.render(landing, tolerance, reconciliation) {
-    landing == options.landing
+    landing == name
       and tolerance == options.tolerance
       and last reconcile.reconcile returned reconciled
       and reconciliation == reconciled
@@ -119,11 +128,11 @@ fn run(options: Options) -> Bool {
       or io.write_stdout failed _)
 
   // These come first, so that a mistake in one is found before the unloading and not after it.
-  estimates = read_sheet(options.logbook, text => logbook.parse(text, options.landing))
+  estimates = read_sheet(options.logbook, text => logbook.parse(text, name))
   published = read_sheet(options.factors, text => factors.parse(text))
 
-  weighed = session.weigh_landing(grants.readable(options.scale.path()), options.landing) catch e {
-    fail Failure { message: "{options.scale.text()}: {e.message}" }
+  weighed = session.weigh_landing(grants.readable(scale), name) catch e {
+    fail Failure { message: "{scale}: {e.message}" }
   }
 
   reconciliation = reconcile.reconcile(
@@ -132,10 +141,55 @@ fn run(options: Options) -> Bool {
     fail Failure { message: e.message() }
   }
 
-  text = report.render(options.landing, options.tolerance, reconciliation)
-  io.write_stdout(text) catch e { fail Failure { message: "the report is incomplete: {e}" } }
+  text = report.render(name, options.tolerance, reconciliation)
+  print_report(text)
   reconciliation.needs_attention()
 }
+
+// Prints the day's report, and returns whether anything in it needs attention.
+fn run_day(options: Options, folder: Path) -> Bool {
+  declared = read_sheet(options.logbook, text => logbook.parse_day(text))
+  published = read_sheet(options.factors, text => factors.parse(text))
+  names = io.list_names(folder) catch e { fail Failure { message: "{e.unquoted()}" } }
+
+  files = read_sessions(grants.readable(folder), names)
+  ranked = day.rank(files, declared, published, options.tolerance)
+  print_report(day_report.render(options.tolerance, ranked))
+  ranked.needs_attention()
+}
+
+fn read_sessions(folder: grants.Readable, names: [Text]) -> List<SessionFile> {
+  var files = List<SessionFile>()
+  for listed in names {
+    if listed.starts_with(".") { continue }
+    name = system.raw_name_bytes(listed)
+    files.push(SessionFile { name, contents: session.weigh_entry(folder, name) })
+  }
+
+  files
+}
+
+// Which options go together is checked here. With a `where` on Options, stet would lose track of
+// them, and let the scale's library read every file on the command line.
+fn run(options: Options) -> Bool {
+  if options.day is some(folder) {
+    if options.landing is not none or options.scale is not none {
+      fail misuse("--day can't be given with a landing's name or --scale")
+    }
+
+    // The library is given its folder as text, and would find none of the files in any other.
+    if not is_utf8(folder.text()) { fail misuse("the name after --day has to be UTF-8") }
+    return run_day(options, folder.path())
+  }
+
+  scale = options.scale else fail misuse("--scale is needed")
+  name = options.landing else fail misuse("too few arguments for LANDING: expected 1")
+  run_landing(options, name, scale.path())
+}
+
+fn misuse(message: Str) -> Failure { Failure { message: "{message} (see --help)" } }
+
+fn is_utf8(argument: Str) -> Bool { system.raw_name_bytes(argument) == argument.bytes }
 
 fn main() -> u8 {
   // A valid command line is run once, as it was given, and nothing is added to its report.

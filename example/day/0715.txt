@@ -1,0 +1,3 @@
+OPEN L-0043
+ST COD gutted 100000 g
+CLOSE

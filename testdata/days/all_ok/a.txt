@@ -1,0 +1,4 @@
+OPEN L-2
+US COD whole 99000 g
+ST COD whole 100000 g
+CLOSE

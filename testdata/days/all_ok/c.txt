@@ -1,0 +1,2 @@
+OPEN L-3
+CLOSE

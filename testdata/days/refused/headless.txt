@@ -1,0 +1,2 @@
+ST COD whole 100000 g
+CLOSE

@@ -1,0 +1,3 @@
+OPEN L-4
+ST COD whole 100 kg
+CLOSE

@@ -1,0 +1,3 @@
+OPEN L-3
+ST COD whole 100000 g
+CLOSE

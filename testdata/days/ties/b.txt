@@ -1,0 +1,3 @@
+OPEN L-0
+ST COD whole 10000 g
+CLOSE

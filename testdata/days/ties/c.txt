@@ -1,0 +1,2 @@
+OPEN L-8
+CLOSE
