@@ -1,0 +1,196 @@
+#!/usr/bin/env python3
+"""Compares the built program's --day reports with a model of their rules, and with single runs."""
+import math
+import os
+import random
+import shutil
+import subprocess
+import time
+from collections import Counter
+from fractions import Fraction
+
+FACTORS = {("COD", "gutted"): "1.17", ("HAD", "gutted"): "1.5"}
+MOST = 2**63 - 1
+UNCLOSED = "the session wasn't closed, so weighings may be missing"
+HEADINGS = "Landing,File,Logbook kg,Landed kg,In doubt kg,Worst species,Gap kg,Result".split(",")
+
+
+def kilograms(grams):
+    if grams is None:
+        return "-"
+    return f"{'-' if grams < 0 else ''}{abs(grams) // 1000}.{abs(grams) % 1000:03}"
+
+
+def weigh(readings):
+    """Returns the live weight and the uncounted weight, by species."""
+    landed, uncounted, weighed_later = Counter(), Counter(), set()
+    for status, species, form, grams in reversed(readings):
+        if status == "ST" and grams >= 0:
+            factor = "1" if form == "whole" else FACTORS.get((species, form))
+            if factor is None:
+                uncounted[species] += grams
+            else:
+                landed[species] += math.floor(grams * Fraction(factor) + Fraction(1, 2))
+            if grams > 0:
+                weighed_later.add((species, form))
+        elif grams > 0 and (species, form) not in weighed_later:
+            uncounted[species] += grams
+    return landed, uncounted
+
+
+def model_landing(estimates, files, tolerance):
+    """Returns the row's cells after the landing's name, its weight in doubt, and any refusal.
+
+    It's only given the landing's own estimates and files, since others must make no difference.
+    """
+    declared = Counter()
+    for species, grams in estimates:
+        declared[species] += grams
+    total = sum(declared.values()) if estimates else None
+
+    def row(result, file="-", landed=None, doubt=None, worst="-", gap=None, refusal=None):
+        cells = [file, *map(kilograms, [total, landed, doubt]), worst, kilograms(gap), result]
+        return cells, doubt, refusal
+
+    if not files:
+        return row("NOT WEIGHED", doubt=total)
+    if len(files) > 1:
+        return row("REFUSED", refusal="more than one session for this landing")
+    [(name, readings, is_closed)] = files
+    if not is_closed:
+        return row("REFUSED", refusal=UNCLOSED)
+
+    # Only BFT is ever drawn this heavy.
+    landed, uncounted = weigh(readings)
+    if max(declared["BFT"], landed["BFT"]) > MOST:
+        return row("REFUSED", refusal="the total weight of BFT is too large")
+
+    ashore = sum(landed.values())
+    if not estimates:
+        return row("NO LOGBOOK", name, ashore, ashore + sum(uncounted.values()))
+
+    doubt, gaps = 0, {}
+    for species in sorted(declared.keys() | landed.keys() | uncounted.keys()):
+        gap = declared[species] - landed[species]
+        if abs(gap) > landed[species] * Fraction(tolerance) / 100:
+            gaps[species] = gap
+            doubt += max(gap, uncounted[species]) if gap > 0 else uncounted[species] - gap
+        else:
+            doubt += uncounted[species]
+    if gaps:
+        worst = max(gaps, key=lambda species: abs(gaps[species]))
+        return row("FLAGGED", name, ashore, doubt, worst, gaps[worst])
+    return row("INCOMPLETE" if uncounted else "ok", name, ashore, doubt)
+
+
+def table(rows, right=()):
+    widths = [max(map(len, column)) for column in zip(*rows)]
+    pad = lambda at, cell: cell.rjust(widths[at]) if at in right else cell.ljust(widths[at])
+    return "".join("  ".join(pad(*each) for each in enumerate(row)).rstrip() + "\n" for row in rows)
+
+
+def model(landings, strays, tolerance):
+    """Returns the exit code, the report, and each landing's result."""
+    ranked, refused = [], [[name, "-", "the scale opened no session"] for name in strays]
+    for landing, (estimates, files) in landings.items():
+        cells, doubt, refusal = model_landing(estimates, files, tolerance)
+        tier = {"REFUSED": 0, "ok": 2}.get(cells[-1], 1)
+        ranked.append(((tier, -(doubt or 0), landing.encode()), [landing, *cells]))
+        refused += [[name, landing, refusal] for name, _, _ in files if refusal]
+
+    rows = [row for _, row in sorted(ranked)]
+    not_ok = sum(row[-1] != "ok" for row in rows)
+    sections = [f"Day's landings, tolerance {tolerance}%\n"]
+    if rows:
+        sections.append(table([HEADINGS, *rows], right=(2, 3, 4, 6)))
+    if refused:
+        sections.append("Refused files\n" + table([["File", "Landing", "Reason"], *sorted(refused)]))
+    files = "1 file" if len(refused) == 1 else f"{len(refused)} files"
+    sections.append(f"{not_ok} of {len(rows)} landings need attention, {files} refused.\n")
+    return int(bool(not_ok or refused)), "\n".join(sections), {row[0]: row[-1] for row in rows}
+
+
+def write(name, lines):
+    with open(name, "w") as file:
+        file.writelines(f"{line}\n" for line in lines)
+
+
+def run(*arguments, tolerance):
+    common = ["--logbook", "logbook.csv", "--factors", "factors.csv", "--tolerance", tolerance]
+    command = [os.environ["PROGRAM"], *arguments, *common]
+    return subprocess.run(command, capture_output=True, text=True)
+
+
+def draw_landing(rng, file_names, weighing_count, max_grams):
+    """Returns a landing's estimates and files. It has at least one or the other."""
+    codes = rng.sample(["COD", "HAD", "POK"], rng.randint(1, 3))
+    forms = ["whole", "gutted", "headed"][: rng.randint(1, 3)]
+    readings = [
+        (rng.choice(["ST"] * 5 + ["US"]), rng.choice(codes), rng.choice(forms), grams)
+        for grams in rng.choices(range(-1, max_grams + 1), k=weighing_count)
+    ]
+    if rng.random() < 0.1:
+        readings += [(rng.choice(["ST", "US"]), "BFT", rng.choice(forms), MOST) for _ in range(2)]
+
+    # Half of the logbooks are about right, so that every result comes up often.
+    if rng.random() < 0.5:
+        estimates = [(species, weigh(readings)[0][species] + rng.randint(0, 1)) for species in codes]
+    else:
+        estimates = [(rng.choice(codes), rng.randint(0, max_grams)) for _ in range(rng.randint(0, 3))]
+    if rng.random() < 0.1:
+        estimates += [("BFT", MOST)] * rng.randint(1, 2)
+
+    file_count = rng.choice([1] * 8 + [2, 3] + [0] * bool(estimates))
+    return estimates, [(file_names.pop(), readings, rng.random() < 0.9) for _ in range(file_count)]
+
+
+def check(seed, names, weighing_count, max_grams):
+    rng = random.Random(seed)
+    tolerance = rng.choice(["0", "7.5", "10", "50", "100"])
+    file_names = [f"{rng.choice('aB_')}{number}" for number in range(3 * len(names) + 2)]
+    rng.shuffle(file_names)
+    landings = {name: draw_landing(rng, file_names, weighing_count, max_grams) for name in names}
+    strays = file_names[: rng.choice([0, 0, 1, 2])]
+
+    shutil.rmtree("day", ignore_errors=True)
+    os.mkdir("day")
+    rows = []
+    for landing, (estimates, files) in landings.items():
+        rows += [f"{landing},{species},{kilograms(grams)}" for species, grams in estimates]
+        for name, readings, is_closed in files:
+            lines = ["%s %s %s %d g" % reading for reading in readings]
+            write(f"day/{name}", [f"OPEN {landing}", *lines, *["CLOSE"] * is_closed])
+    for name in strays:
+        write(f"day/{name}", [])
+    rng.shuffle(rows)
+    write("logbook.csv", ["landing,species,live_kg", *rows])
+
+    started = time.monotonic()
+    day = run("--day", "day", tolerance=tolerance)
+    seconds = time.monotonic() - started
+    code, report, results = model(landings, strays, tolerance)
+    assert (day.returncode, day.stdout) == (code, report), (
+        f"seed {seed}: {day.stderr}{day.stdout[:2000]}\nexpected:\n{report[:2000]}"
+    )
+    assert seconds < 60, f"{len(names)} landings took {seconds:.0f} s"
+
+    # A landing with one file is ok exactly if it passes alone.
+    for landing in names[:6]:
+        files = landings[landing][1]
+        if len(files) == 1:
+            alone = run(landing, "--scale", f"day/{files[0][0]}", tolerance=tolerance)
+            assert (alone.returncode == 0) == (results[landing] == "ok"), f"seed {seed}: {landing}"
+    return results.values()
+
+
+write("factors.csv", ["species,form,factor", *(f"{s},{f},{x}" for (s, f), x in FACTORS.items())])
+
+# Weights of a few grams often tie, and these names are easy to take for one another.
+seen = Counter()
+for seed in range(300):
+    names = random.Random(seed).sample(["L-1", "l-1", "L-10", "L-9", "L-", "Å-1"], seed % 7)
+    seen.update(check(seed, names, weighing_count=seed % 6, max_grams=6))
+assert len(seen) == 6 and min(seen.values()) >= 20, seen
+
+# A very busy day.
+check(300, [f"L-{number}" for number in range(2000)], weighing_count=200, max_grams=2_000_000)
