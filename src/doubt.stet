@@ -5,6 +5,10 @@ import ./scale { Reading }
 
 // The weighings that crossed the dock and are in no total.
 fn left_out(reconciliation: Reconciliation) -> List<Reading> {
+  claim every species: Text {
+    weight_of(species, result) == uncounted_for(species, reconciliation)
+  }
+
   var readings = List<Reading>()
   for weighing in reconciliation.unassigned { readings.push(weighing) }
   for rejection in reconciliation.rejected {
@@ -12,6 +16,10 @@ fn left_out(reconciliation: Reconciliation) -> List<Reading> {
   }
 
   readings
+}
+
+spec fn weight_of(species: Text, readings: [Reading]) -> Int {
+  readings.sum(reading => if reading.species == species { reading.grams } else { 0 })
 }
 
 spec fn uncounted_for(species: Text, reconciliation: Reconciliation) -> Int {
@@ -41,14 +49,27 @@ pub fn by_species(reconciliation: Reconciliation) -> i128 {
   // Uncounted fish never make a landing look safer, even where they may explain a gap.
   claim result >= uncounted(reconciliation)
 
-  var uncounted_grams = Map<Text, i128>()
-  for reading in left_out(reconciliation) {
-    uncounted_grams.get_or_insert(reading.species, 0) += reading.grams
+  own = uncounted_by_species(reconciliation)
+  uncounted(reconciliation)
+    + reconciliation.lines.sum(line => beyond_uncounted(line, own.get(line.species) else 0))
+}
+
+fn uncounted_by_species(reconciliation: Reconciliation) -> Map<Text, i128> {
+  claim every species: Text {
+    (result.get(species) else 0) == uncounted_for(species, reconciliation)
   }
 
-  uncounted(reconciliation) + reconciliation.lines.sum(
-    line => beyond_uncounted(line, uncounted_grams.get(line.species) else 0)
-  )
+  readings = left_out(reconciliation)
+  var totals = Map<Text, i128>()
+  for at, reading in readings {
+    invariant every species: Text {
+      (totals.get(species) else 0) == weight_of(species, readings[..at])
+    }
+
+    totals.get_or_insert(reading.species, 0) += reading.grams
+  }
+
+  totals
 }
 
 // A positive gap is fish that were declared and not landed, which may be the uncounted ones.

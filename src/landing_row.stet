@@ -37,6 +37,27 @@ pub fn judge(
   factors: Factors,
   tolerance: Tolerance,
 ) -> Outcome {
+  // A file is refused for the first reason that applies. Otherwise it's reconciled as it would be
+  // alone, with all of its weighings and these estimates.
+  claim match contents {
+    :unopened(error) => result == :refused(error.message)
+    _ if session_count > 1 => result == :refused("more than one session for this landing")
+    :broken(_, error) => result == :refused(error.message)
+    :complete(_, _) => match result {
+      :refused(reason) => any reconcile.reconcile failed error { reason == error.message() }
+      :reconciled(reconciliation) => reconcile.reconcile returned reconciliation
+    }
+  }
+
+  claim before reconcile.reconcile(declared, accepted, rejected, published, allowed) {
+    contents is :complete(_, weighed)
+      and declared == estimates
+      and accepted == weighed.accepted
+      and rejected == weighed.rejected
+      and identical(published, factors)
+      and allowed == tolerance
+  }
+
   match contents {
     :unopened(error) => :refused(error.message)
     _ if session_count > 1 => :refused("more than one session for this landing")
@@ -53,12 +74,69 @@ pub fn judge(
   }
 }
 
+// The row is this landing's, and shows all that it declared.
+spec fn is_headed(row: Row, landing: Text, estimates: [Estimate]) -> Bool {
+  row.landing == landing and match row.declared {
+    some(grams) => estimates.size > 0 and grams == estimates.sum(estimate => estimate.live)
+    none => estimates.size == 0
+  }
+}
+
+// The first result that applies to a landing whose one file was reconciled.
+spec fn verdict_on(reconciliation: Reconciliation, estimates: [Estimate]) -> Verdict {
+  if estimates.size == 0 {
+    :no_logbook
+  } else if any line in reconciliation.lines { line.is_flagged } {
+    :flagged
+  } else if reconciliation.unassigned.size > 0
+      or any rejection in reconciliation.rejected { not rejection.is_settled } {
+    :incomplete
+  } else {
+    :ok
+  }
+}
+
 pub fn without_file(landing: Text, estimates: [Estimate]) -> Row {
+  claim is_headed(result, landing, estimates)
+    and result.verdict == :not_weighed
+    and result.in_doubt == result.declared
+    and result.file is none
+    and result.landed is none
+    and result.worst is none
+
   declared = total_declared(estimates)
   Row { landing, verdict: :not_weighed, declared, in_doubt: declared }
 }
 
 pub fn with_file(landing: Text, estimates: [Estimate], file: [u8], outcome: Outcome) -> Row {
+  claim is_headed(result, landing, estimates)
+  claim if outcome is :refused(_) {
+    result == Row { landing, verdict: :refused, declared: result.declared }
+  }
+
+  claim if outcome is :reconciled(reconciliation) {
+    ashore = reconciliation.lines.sum(line => line.totals.landed)
+    result.verdict == verdict_on(reconciliation, estimates)
+      and (result.file is some(name) and name == file)
+      and (result.landed is some(grams) and grams == ashore)
+      and result.worst
+        == (if result.verdict == :flagged {
+          doubt.worst_species(reconciliation.lines)
+        } else {
+          none
+        })
+      and result.in_doubt is some(weight)
+      and weight == match result.verdict {
+        :no_logbook => ashore + doubt.uncounted(reconciliation)
+        :ok => 0
+        else => doubt.by_species(reconciliation)
+      }
+  }
+
+  // It's ok exactly when a run for it alone would accept its inputs, and find nothing in them.
+  claim (result.verdict == :ok)
+    == (estimates.size > 0 and outcome is :reconciled(alone) and not alone.needs_attention())
+
   declared = total_declared(estimates)
   :reconciled(reconciliation) = outcome else return Row { landing, verdict: :refused, declared }
 
