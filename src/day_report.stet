@@ -5,6 +5,17 @@ import ./report { kilograms, lay_out }
 import ./weights { Tolerance }
 
 pub fn render(tolerance: Tolerance, ranked: Day) -> Text {
+  // No landing or refused file is left out of the report along with its table.
+  claim before landings_table(listed) { listed == ranked.rows }
+  claim before refusals_table(listed) { listed == ranked.refusals }
+  claim if ranked.rows.size > 0 {
+    last landings_table returned table and result.contains(table)
+  }
+
+  claim if ranked.refusals.size > 0 {
+    last refusals_table returned table and result.contains(table)
+  }
+
   percent = tolerance.text().without_trailing_zeros()
   var sections: List<Text> = ["Day's landings, tolerance {percent}%\n"]
   if not ranked.rows.is_empty() { sections.push(landings_table(ranked.rows)) }
@@ -14,6 +25,12 @@ pub fn render(tolerance: Tolerance, ranked: Day) -> Text {
 }
 
 fn landings_table(landings: [Row]) -> Text {
+  // Below the headings, each landing has one row, in order.
+  claim last lay_out(rows, _) returned table
+    and result == table
+    and rows.size == landings.size + 1
+    and every i in 0..landings.size { rows[i + 1] == landing_cells(landings[i]) }
+
   var rows: List<List<Text>> = [
     [
       "Landing", "File", "Logbook kg", "Landed kg", "In doubt kg", "Worst species", "Gap kg",
@@ -43,6 +60,12 @@ fn weight_cell(weight: i128?) -> Text {
 }
 
 fn refusals_table(refusals: [Refusal]) -> Text {
+  // Below the headings, each file has one row, in order.
+  claim last lay_out(rows, _) returned table
+    and result.ends_with(table)
+    and rows.size == refusals.size + 1
+    and every i in 0..refusals.size { rows[i + 1] == refusal_cells(refusals[i]) }
+
   var rows: List<List<Text>> = [["File", "Landing", "Reason"]]
   for refusal in refusals { rows.push(refusal_cells(refusal)) }
 

@@ -148,6 +148,50 @@ fn run_landing(options: Options, name: Text, scale: Path) -> Bool {
 
 // Prints the day's report, and returns whether anything in it needs attention.
 fn run_day(options: Options, folder: Path) -> Bool {
+  claim never uses Console except [io.write_stdout]
+
+  // Each input is the one that the command line names.
+  claim before logbook.parse_day(text) { was_read_from(options.logbook, text) }
+  claim before factors.parse(text) { was_read_from(options.factors, text) }
+  claim before read_sessions(_, names) {
+    last io.list_names(path) returned listed and path == folder and names == listed
+  }
+
+  // What's ranked is all that was read, and nothing else.
+  claim before day.rank(files, declared, published, tolerance) {
+    last read_sessions returned sessions
+      and files == sessions
+      and last logbook.parse_day returned estimates
+      and identical(declared, estimates)
+      and last factors.parse returned parsed
+      and identical(published, parsed)
+      and tolerance == options.tolerance
+  }
+
+  // The report and the verdict are of that result, and the report is printed once, whole.
+  claim before day_report.render(tolerance, shown) {
+    tolerance == options.tolerance and last day.rank returned ranked and shown == ranked
+  }
+
+  claim before io.write_stdout(bytes) {
+    last day_report.render returned text and bytes == text.bytes
+  }
+
+  claim if succeeds {
+    last day_report.render returned text
+      and io.printed() == text.bytes
+      and last day.rank returned ranked
+      and result == ranked.needs_attention()
+  }
+
+  // No session stops the day.
+  claim fails
+    == (io.read_text failed _
+      or logbook.parse_day failed _
+      or factors.parse failed _
+      or io.list_names failed _
+      or io.write_stdout failed _)
+
   declared = read_sheet(options.logbook, text => logbook.parse_day(text))
   published = read_sheet(options.factors, text => factors.parse(text))
   names = io.list_names(folder) catch e { fail Failure { message: "{e.unquoted()}" } }
@@ -159,9 +203,18 @@ fn run_day(options: Options, folder: Path) -> Bool {
 }
 
 fn read_sessions(folder: grants.Readable, names: [Text]) -> List<SessionFile> {
+  // Every entry that isn't hidden is one file, with what was read under its own name.
+  spec visible = names.filter(name => not name.starts_with("."))
+  claim result.size == visible.size
+    and every i in 0..visible.size { result[i].name == system.raw_name_bytes(visible[i]) }
+  claim every file in result {
+    any session.weigh_entry(_, name) returned contents {
+      name == file.name and contents == file.contents
+    }
+  }
+
   var files = List<SessionFile>()
-  for listed in names {
-    if listed.starts_with(".") { continue }
+  for listed in names.filter(name => not name.starts_with(".")) {
     name = system.raw_name_bytes(listed)
     files.push(SessionFile { name, contents: session.weigh_entry(folder, name) })
   }
@@ -169,9 +222,41 @@ fn read_sessions(folder: grants.Readable, names: [Text]) -> List<SessionFile> {
   files
 }
 
+spec fn go_together(options: Options) -> Bool {
+  if options.day is some(folder) {
+    options.landing is none and options.scale is none and is_utf8(folder.text())
+  } else {
+    options.landing is not none and options.scale is not none
+  }
+}
+
 // Which options go together is checked here. With a `where` on Options, stet would lose track of
 // them, and let the scale's library read every file on the command line.
 fn run(options: Options) -> Bool {
+  // It runs for what the options name, and never leaves one of them unused.
+  claim before run_day(given, folder) {
+    identical(given, options)
+      and options.day?.path() == folder
+      and options.landing is none
+      and options.scale is none
+  }
+
+  claim before run_landing(given, name, scale) {
+    identical(given, options)
+      and options.landing == name
+      and options.scale?.path() == scale
+      and options.day is none
+  }
+
+  // It only refuses options that don't go together. Otherwise its outcome is that of the one run.
+  claim run_day.calls.size + run_landing.calls.size == if go_together(options) { 1 } else { 0 }
+  claim never uses Console except [run_day, run_landing]
+  claim if succeeds {
+    run_day returned result or run_landing returned result
+  } else {
+    not go_together(options) or run_day failed _ or run_landing failed _
+  }
+
   if options.day is some(folder) {
     if options.landing is not none or options.scale is not none {
       fail misuse("--day can't be given with a landing's name or --scale")
