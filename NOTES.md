@@ -51,7 +51,10 @@ None.
   since it might be a weighing. Blank lines are skipped.
 - There's no time limit on a session, and a named pipe's writer has to close it after CLOSE.
 - The name after `--scale` or `--day` has to be UTF-8, and can't be a shell's `<(…)`.
-- The name of a file in a day's folder needn't be UTF-8. Its other bytes are shown as U+FFFD.
+- The name of a file in a day's folder needn't be UTF-8. Its other bytes are shown as U+FFFD, and it has to
+  be renamed before its landing can be run alone.
+- An entry is checked to be a plain file just before it's opened, so the folder's entries mustn't be
+  swapped for links or pipes during a run.
 - A file in a day's folder that can't be opened is refused with the system's message, and belongs to no
   landing. Nor does a link, even to a valid session.
 - If a species' total is too large, even in the logbook, that landing's file is refused and the day goes

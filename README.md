@@ -107,7 +107,8 @@ bytes of the landing's name, and refused files by the bytes of theirs.
   same species are added up. If it also has a `landing` column, only the rows that name this landing
   count, matched exactly apart from surrounding spaces. It's then refused if any row has an empty landing
   or is otherwise invalid, whichever landing it's for, or if no row is for this landing. To declare
-  nothing, write a row of 0 kg. Without that column, all rows count.
+  nothing, write a row of 0 kg. Without that column, all rows count. With `--day`, each landing gets its
+  own rows, and one that has none is NO LOGBOOK.
 - **`--factors`** is a CSV with the columns `species`, `form` and `factor` (at least 1, with up to 6
   decimals). Any form can be listed, and `whole` needs no row. The factors in example/ are only samples.
 - **`--tolerance`** is a percentage of the landed weight, such as `10` or `7.5`.
@@ -124,7 +125,7 @@ Other columns in either CSV file are ignored, so **don't write a comma in a numb
 `species,live_kg,note`, the row `COD,1,500` is read as 1 kg, with the note "500".
 
 ## What's proved, checked and tested
-Proved, for all inputs:
+Proved of a run for one landing, for all inputs:
 - **The logbook.** Each row found for this landing becomes one estimate, of exactly the weight written,
   and a row that names another landing never does. Once it's split into rows, the logbook is accepted
   exactly when they're all valid and, if it has a `landing` column, one of them is for this landing.
@@ -162,6 +163,25 @@ Proved, for all inputs:
   weighed again, and 0 if nothing is. It's never 0 while a species that the scale showed any weight of
   has no line.
 
+Proved of a day, for all inputs:
+- **The inputs.** Each landing gets the estimates that it would get alone. Once it's split into rows, the
+  logbook is accepted exactly when they're all valid. Every name in the folder's listing that doesn't
+  begin with a dot is one file. It belongs to the landing that the scale's library gives for it, and its
+  weighings are taken and reconciled as above.
+- **Nothing is overlooked.** Every landing that the logbook or a file names has exactly one row, and no
+  other has any. Every file is on one row or is listed once as refused, and never both.
+- **Refusals.** A file is refused if the library wouldn't open it, or else if its landing has another
+  file, or else if its session or its totals are refused. It has that reason, and no other file is refused.
+- **A row** is made from its own landing's file and estimates, and from no other's. Its result, totals,
+  weight in doubt and worst species follow the rules above. It's ok exactly when the landing has a logbook
+  row and one file, which isn't refused and passes the test that gives a single landing the exit code 0.
+- **The order** of the rows and of the refused files is as above.
+- **The report.** Each table is laid out from one row for each landing or refused file, and is in the
+  report unless it has no rows. The report is all that's printed on standard output. What's in a row's
+  cells is only tested.
+- **The exit code,** for a valid command line, is 2 exactly when the logbook, the factors, listing the
+  folder or writing failed. Otherwise it's 0 if every row is ok and no file is refused, and 1 if not.
+
 The proofs assume that Stet's libraries keep their claims. They don't say that the program never panics
 or runs out of memory.
 
@@ -172,12 +192,15 @@ program with a library that misjudges weighings, and sees it stop.
 
 Only tested:
 - All of the Rust code, which includes reading the scale's lines, and refusing an unfinished session or
-  another landing's. It's also only tested that it's given the file after `--scale`.
+  another landing's, or an entry that isn't a plain file. It's also only tested that it's given the file
+  after `--scale`, or the folder after `--day`.
 - Splitting a CSV file into rows and cells, trimming them and finding its columns, `landing` included,
   and that a valid file is accepted.
 - Reading the command line, and the exit code for a wrong one.
 - That `unicode.format_table` gives one line for each row, with its cells. It has no claims.
 - The rest of the report's text: the headings, the cells of an unassigned or rejected weighing's row,
-  the summary, and that the report grows only in step with its inputs.
+  the cells of a day's tables, the summaries, and that the report grows only in step with its inputs.
 
 test/model.py compares whole reports with an independent model, on up to 100,000 weighings.
+test/day_model.py does that for days of up to 2,000 landings with 200 weighings each, and checks their
+results against runs for single landings.

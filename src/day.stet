@@ -53,10 +53,10 @@ pub fn rank(
       == files.count(file => file.name == name)
   }
 
-  // The tables are made from those verdicts on the files, and a row from no other landing's.
-  spec verdicts = judge_files(files, declared, factors, tolerance)
-  claim every row in result.rows { is_own_row(row, verdicts, declared) }
-  claim is_permutation(result.refusals, verdicts.filter_map(file => refusal_of(file)))
+  // Both tables show what became of the files, and no row is made from another landing's.
+  spec outcomes = judge_files(files, declared, factors, tolerance)
+  claim every row in result.rows { is_own_row(row, outcomes, declared) }
+  claim is_permutation(result.refusals, outcomes.filter_map(file => refusal_of(file)))
 
   claim every i in 1..result.rows.size { may_precede(result.rows[i - 1], result.rows[i]) }
   claim every i in 1..result.refusals.size {
