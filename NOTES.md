@@ -1,17 +1,22 @@
 # Notes
 
 ## Open questions about the spec
-None.
+- **Should a weighing that's lighter than the tare call for an officer?** The ticket for `--tare` doesn't
+  say. Its product weight is negative, so by rule 4 it's rejected and listed as `negative`, just as it would
+  be from a scale that took the box off by itself. Like any negative weighing, it needn't be weighed again.
+  So 2 kg of undeclared fish that's weighed with no box, under a tare of 3 kg, doesn't stop a landing from
+  passing, and doesn't show in a day's report.
 
 ## Rules that must always hold
-1. A weighing's live weight is its product weight times its published factor, in whole grams, rounded
-   half up. It's never less than what was on the scale.
+1. A weighing's product weight is what the scale showed, less the tare, once. Its live weight is that times
+   its published factor, in whole grams, rounded half up. It's never less than the product weight.
 2. A species is flagged exactly when the gap exceeds the tolerance percentage of the landed weight,
    compared in integers. An exact logbook is never flagged, and declared fish that never came ashore
    always are.
 3. No fish is lost or counted twice: every weighing is on exactly one species line, or is listed as
    unassigned.
-4. An unstable or negative weighing is rejected as it arrives, and never reaches a total.
+4. A weighing that's unstable, or whose product weight is negative, is rejected as it arrives, and never
+   reaches a total.
 5. Every species in this landing's logbook rows has a line, with all that they declare for it. A species
    that's neither in those rows nor landed has none.
 6. No landing's figures are made from part of a session, or from another landing's.
@@ -25,6 +30,9 @@ None.
 11. In a day's report, a landing is `ok` exactly when it has one file, and a run for it alone would exit
     with 0.
 12. Another landing's files or valid logbook rows never change a landing's figures or result.
+13. A tare of zero gives the same report and exit code as no tare.
+14. A tare never adds to a landed weight, and never changes what the logbook declared.
+15. With the same tare, a landing has the same totals in a day's report as when it's run alone.
 
 ## Other rules that a user would notice
 - Each weighing is rounded, so a line is the sum of its weighings.
@@ -46,7 +54,9 @@ None.
 - An option that's given twice is refused. Two logbooks or sessions aren't combined.
 - A code or a name of any length is shown whole. If it's over 64 bytes, its row isn't lined up with the
   others. A long reason for refusing a file doesn't put its row out of line.
-- A stable weighing of zero grams is accepted.
+- A stable weighing whose product weight is zero, such as an empty box, is accepted.
+- Weighing again goes by product weight. So an empty box needn't be weighed again, and doesn't settle an
+  earlier weighing.
 - A line from the scale that can't be understood, or anything after CLOSE, refuses the whole session,
   since it might be a weighing. Blank lines are skipped.
 - There's no time limit on a session, and a named pipe's writer has to close it after CLOSE.
