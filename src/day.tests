@@ -1,5 +1,5 @@
-import ./scale { Reading, ScaleError }
-import ./session { Weighed }
+import ./scale { ScaleError }
+import ./session { Reading, Weighed }
 import ./weights { Grams }
 
 fn whole_cod(name: Str, landing: Text, grams: Grams) -> SessionFile {

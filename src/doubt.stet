@@ -1,7 +1,7 @@
 // How much of a landing's weight an officer can't be sure of. A sum over species may not fit in an
 // Int, even though each species' own totals do.
 import ./reconcile { Reconciliation, SpeciesLine }
-import ./scale { Reading }
+import ./session { Reading }
 
 // The weighings that crossed the dock and are in no total.
 fn left_out(reconciliation: Reconciliation) -> List<Reading> {
@@ -35,7 +35,7 @@ pub fn uncounted(reconciliation: Reconciliation) -> i128 {
     == reconciliation.unassigned.sum(weighing => weighing.grams)
       + reconciliation.rejected.sum(each => if each.is_settled { 0 } else { each.reading.grams })
 
-  left_out(reconciliation).sum(reading => i128(reading.grams))
+  left_out(reconciliation).sum(reading => reading.grams)
 }
 
 // Adds up each species' weight in doubt. One that has no line just has its uncounted weight.

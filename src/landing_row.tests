@@ -1,5 +1,5 @@
-import ./scale { Reading, ScaleError }
-import ./session { Weighed, Weighing }
+import ./scale { ScaleError }
+import ./session { Reading, Weighed, Weighing }
 import ./weights { Grams }
 
 fn cod(live: Grams) -> Estimate { Estimate { species: "COD", live } }

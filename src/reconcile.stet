@@ -2,8 +2,7 @@
 import ./factors { Factors }
 import ./logbook { Estimate }
 import ./rejections { Rejection }
-import ./scale { Reading }
-import ./session { Weighing }
+import ./session { Reading, Weighing }
 import ./weights { Grams, Tolerance, exact_live_weight, exceeds_tolerance }
 
 // Both weights are live weights.
@@ -256,7 +255,7 @@ fn add_weighings(
       continue
     }
 
-    live = weights.live_weight(weighing.grams, factor)
+    live = weights.live_weight(Int(weighing.grams), factor)
       else fail TooHeavy { species: weighing.species }
     edit totals = by_species.get_or_insert(weighing.species, Totals {})
     totals.landed = totals.landed.checked_add(live) else fail TooHeavy { species: weighing.species }

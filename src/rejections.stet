@@ -1,6 +1,5 @@
 // Finds out which rejected weighings were weighed again.
-import ./scale { Reading }
-import ./session { Weighing }
+import ./session { Reading, Weighing }
 
 // One that isn't settled is "not weighed again": its fish crossed the dock, and is in no total.
 pub data Rejection { reading: Reading, is_settled: Bool }

@@ -3,8 +3,7 @@ import printf
 import unicode
 import ./reconcile { Reconciliation, SpeciesLine }
 import ./rejections { Rejection }
-import ./scale { Reading }
-import ./session { Weighing }
+import ./session { Reading, Weighing }
 import ./weights { Tolerance, exceeds_tolerance }
 
 pub fn render(landing: Str, tolerance: Tolerance, reconciliation: Reconciliation) -> Text {

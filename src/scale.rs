@@ -20,7 +20,7 @@ use std::fs::File;
 use std::io::{BufRead, BufReader};
 use std::os::unix::ffi::OsStrExt;
 use std::path::Path;
-use stet::{Arrival, Reading, ScaleError};
+use stet::{Arrival, ScaleReading, ScaleError};
 
 pub struct Session {
     output: BufReader<File>,
@@ -76,7 +76,7 @@ impl Session {
 
         match words(&line)[..] {
             ["CLOSE"] => self.close(),
-            [status @ ("ST" | "US"), species, form, grams, "g"] => Ok(judge(Reading {
+            [status @ ("ST" | "US"), species, form, grams, "g"] => Ok(judge(ScaleReading {
                 line: self.line_number,
                 species: species.into(),
                 form: form.into(),
@@ -121,7 +121,7 @@ impl Session {
     }
 }
 
-fn judge(reading: Reading) -> Arrival {
+fn judge(reading: ScaleReading) -> Arrival {
     if reading.is_stable && reading.grams >= 0 {
         Arrival::Accepted(reading)
     } else {

@@ -2,9 +2,9 @@
 import grants
 
 // One weighing as the scale reports it. `line` is its place in the session's output.
-pub data Reading { line: Int, species: Text, form: Text, grams: Int, is_stable: Bool }
+pub data ScaleReading { line: Int, species: Text, form: Text, grams: Int, is_stable: Bool }
 
-pub type Arrival = accepted(Reading) | rejected(Reading) | closed
+pub type Arrival = accepted(ScaleReading) | rejected(ScaleReading) | closed
 
 pub data ScaleError { message: Text }
 

@@ -5,7 +5,13 @@ must only panic explicitly
 
 import grants
 import ./codes
-import ./scale { Reading, Scale, ScaleError, Session }
+import ./scale { Scale, ScaleError, ScaleReading, Session }
+
+// The scale may show any Int, so what's left once the box is taken off may be too low for one.
+pub type ProductGrams = i128 where it <= Int.max_value()
+
+// A weighing as the rest of the program sees it, with standard codes and its product weight.
+pub data Reading { line: Int, species: Text, form: Text, grams: ProductGrams, is_stable: Bool }
 
 // Only these can be added to a total.
 pub type Weighing = Reading where it.is_stable and it.grams >= 0
@@ -26,19 +32,19 @@ pub fn Contents.landing(self) -> Text? {
 }
 
 // The weighings that the scale has given so far, in order, whatever its library made of them.
-spec fn arrived() -> [Reading] { Scale.next.calls.filter_map(call => reading_from(call)) }
+spec fn arrived() -> [ScaleReading] { Scale.next.calls.filter_map(call => reading_from(call)) }
 
-spec fn reading_from(call: CallOf<Scale.next>) -> Reading? {
+spec fn reading_from(call: CallOf<Scale.next>) -> ScaleReading? {
   match call.result {
     some(:ok(:accepted(reading))) | some(:ok(:rejected(reading))) => reading
     else => none
   }
 }
 
-spec fn is_good(reading: Reading) -> Bool { reading.is_stable and reading.grams >= 0 }
+spec fn is_good(reading: ScaleReading) -> Bool { reading.is_stable and reading.grams >= 0 }
 
 // `kept` is `given`, one for one, with nothing changed but the spelling of the codes.
-spec fn are_kept_as(given: [Reading], kept: [Reading]) -> Bool {
+spec fn are_kept_as(given: [ScaleReading], kept: [Reading]) -> Bool {
   given.size == kept.size and every i in 0..given.size {
     kept[i].line == given[i].line
       and kept[i].species == codes.species(given[i].species)
@@ -149,8 +155,14 @@ fn take_weighings(edit session: Session) -> Weighed {
   }
 }
 
-fn with_standard_codes(reading: Reading) -> Reading {
-  Reading { ..reading, species: codes.species(reading.species), form: codes.form(reading.form) }
+fn with_standard_codes(shown: ScaleReading) -> Reading {
+  Reading {
+    line: shown.line,
+    species: codes.species(shown.species),
+    form: codes.form(shown.form),
+    grams: shown.grams,
+    is_stable: shown.is_stable,
+  }
 }
 
 fn broken_answer() -> ScaleError {

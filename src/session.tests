@@ -18,10 +18,12 @@ test "unstable and negative weighings are rejected, and the session goes on" {
 }
 
 test "two boxes that weigh the same are both kept" {
-  box = Reading { line: 2, species: "COD", form: "gutted", grams: 25_000, is_stable: true }
-  Scale.next.answer_next(:ok(:accepted(box)))
-  Scale.next.answer_next(:ok(:accepted(box)))
+  shown = ScaleReading { line: 2, species: "COD", form: "gutted", grams: 25_000, is_stable: true }
+  Scale.next.answer_next(:ok(:accepted(shown)))
+  Scale.next.answer_next(:ok(:accepted(shown)))
   Scale.next.answer_next(:ok(:closed))
+
+  box = Reading { line: 2, species: "COD", form: "gutted", grams: 25_000, is_stable: true }
   expect weigh_mixed() == Weighed { accepted: [box, box], rejected: [] }
 }
 

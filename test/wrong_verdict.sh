@@ -9,7 +9,7 @@ cp -R "$project/src" "$project/package.stet" "$project/Cargo.toml" .
 sed 's/^fn judge(/fn right_verdict(/' "$project/src/scale.rs" > src/scale.rs
 cat >> src/scale.rs <<'END'
 
-fn judge(reading: Reading) -> Arrival {
+fn judge(reading: ScaleReading) -> Arrival {
     match right_verdict(reading) {
         Arrival::Accepted(reading) if reading.species == "WRONG" => Arrival::Rejected(reading),
         Arrival::Rejected(reading) if reading.species == "WRONG" => Arrival::Accepted(reading),
