@@ -1,12 +1,10 @@
 // What the boat says that it caught.
 import ./codes
 import ./sheet { invalid_line }
-import ./weights { Grams }
+import ./weights { Grams, Kilograms }
 
 // A species may have several of these, such as one for each haul.
 pub data Estimate { species: Text, live: Grams }
-
-type Kilograms = Decimal(3)  // Its units are grams.
 
 // The last line says that the units are grams, since the code shares the type Kilograms.
 spec fn is_read_as(row: sheet.Row, estimate: Estimate) -> Bool {

@@ -1,5 +1,5 @@
-// reconcile LANDING --logbook FILE --factors FILE --scale FILE --tolerance PERCENT
-// reconcile --day FOLDER --logbook FILE --factors FILE --tolerance PERCENT
+// reconcile LANDING --logbook FILE --factors FILE --scale FILE --tolerance PERCENT [--tare KG]
+// reconcile --day FOLDER --logbook FILE --factors FILE --tolerance PERCENT [--tare KG]
 import cli
 import grants
 import io
@@ -13,7 +13,7 @@ import ./rejections
 import ./report
 import ./session { Weighed }
 import ./sheet
-import ./weights { Tolerance }
+import ./weights { Tare, Tolerance }
 
 // Compares a logbook's estimates with what crossed the dockside scale.
 data Options {
@@ -23,6 +23,7 @@ data Options {
   scale: cli.File?,      // the scale's output for this landing (required with LANDING)
   day: cli.File?,        // rank all the sessions in a folder, in place of LANDING and --scale
   tolerance: Tolerance,  // the allowed gap, as a percentage of the landed weight
+  tare: Tare = 0,        // one empty box's weight, if the scale doesn't take it off by itself
 }
 
 Options is cli.Cli {
@@ -31,7 +32,8 @@ Options is cli.Cli {
   factors as "--factors FILE",
   scale as "--scale FILE",
   day as "--day FOLDER",
-  tolerance as "--tolerance PERCENT"
+  tolerance as "--tolerance PERCENT",
+  tare as "--tare KG"
 }
 
 type Failure { message: Text }
@@ -72,8 +74,8 @@ fn run_landing(options: Options, name: Text, scale: Path) -> Bool {
   }
 
   claim before factors.parse(text) { was_read_from(options.factors, text) }
-  claim before session.weigh_landing(_, landing) {
-    landing == name and session.weigh_landing never called
+  claim before session.weigh_landing(_, landing, tare) {
+    landing == name and tare == options.tare and session.weigh_landing never called
   }
 
   // What's reconciled is all that was read, and nothing else.
@@ -131,7 +133,7 @@ fn run_landing(options: Options, name: Text, scale: Path) -> Bool {
   estimates = read_sheet(options.logbook, text => logbook.parse(text, name))
   published = read_sheet(options.factors, text => factors.parse(text))
 
-  weighed = session.weigh_landing(grants.readable(scale), name) catch e {
+  weighed = session.weigh_landing(grants.readable(scale), name, options.tare) catch e {
     fail Failure { message: "{scale}: {e.message}" }
   }
 
@@ -153,8 +155,11 @@ fn run_day(options: Options, folder: Path) -> Bool {
   // Each input is the one that the command line names.
   claim before logbook.parse_day(text) { was_read_from(options.logbook, text) }
   claim before factors.parse(text) { was_read_from(options.factors, text) }
-  claim before read_sessions(_, names) {
-    last io.list_names(path) returned listed and path == folder and names == listed
+  claim before read_sessions(_, names, tare) {
+    last io.list_names(path) returned listed
+      and path == folder
+      and names == listed
+      and tare == options.tare
   }
 
   // What's ranked is all that was read, and nothing else.
@@ -196,27 +201,27 @@ fn run_day(options: Options, folder: Path) -> Bool {
   published = read_sheet(options.factors, text => factors.parse(text))
   names = io.list_names(folder) catch e { fail Failure { message: "{e.unquoted()}" } }
 
-  files = read_sessions(grants.readable(folder), names)
+  files = read_sessions(grants.readable(folder), names, options.tare)
   ranked = day.rank(files, declared, published, options.tolerance)
   print_report(day_report.render(options.tolerance, ranked))
   ranked.needs_attention()
 }
 
-fn read_sessions(folder: grants.Readable, names: [Text]) -> List<SessionFile> {
+fn read_sessions(folder: grants.Readable, names: [Text], tare: Tare) -> List<SessionFile> {
   // Every entry that isn't hidden is one file, with what was read under its own name.
   spec visible = names.filter(name => not name.starts_with("."))
   claim result.size == visible.size
     and every i in 0..visible.size { result[i].name == system.raw_name_bytes(visible[i]) }
   claim every file in result {
-    any session.weigh_entry(_, name) returned contents {
-      name == file.name and contents == file.contents
+    any session.weigh_entry(_, name, used) returned contents {
+      name == file.name and used == tare and contents == file.contents
     }
   }
 
   var files = List<SessionFile>()
   for listed in names.filter(name => not name.starts_with(".")) {
     name = system.raw_name_bytes(listed)
-    files.push(SessionFile { name, contents: session.weigh_entry(folder, name) })
+    files.push(SessionFile { name, contents: session.weigh_entry(folder, name, tare) })
   }
 
   files

@@ -99,6 +99,22 @@ test "an option that's given twice is refused, so that neither value is dropped"
   })
 }
 
+test "a tare that isn't one weight to the gram is refused" with scenarios {
+  not_a_weight = "--tare has to be a number with at most 3 decimal places"
+  (tare, message) = each(
+    ("2.5005", not_a_weight),
+    ("2,5", not_a_weight),
+    ("3kg", not_a_weight),
+    ("-1", "--tare: can't be negative"),
+    ("-0.001", "--tare: can't be negative"),
+    ("3 --tare 3", "--tare was given twice"),
+    ("0 --tare 3", "--tare was given twice"),
+  )
+  what = each("L-1 --scale testdata/sessions/whole_cod.txt", "--day testdata/days/all_ok")
+  logbook_text = "landing,species,live_kg\nL-1,COD,100\n"
+  expect_day("{what} --tare {tare}", logbook_text, refusal("{message} (see --help)"))
+}
+
 // Reconciles a logbook with a session in testdata/, at a tolerance of 10%.
 fn expect_outcome(
   logbook_text: Str,

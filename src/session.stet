@@ -1,4 +1,4 @@
-// Takes one landing's weighings from the scale.
+// Takes one landing's weighings from the scale, and the box's weight off each.
 
 // An accepted reading has to be proved a Weighing, from the guarded claims on Session.next.
 must only panic explicitly
@@ -6,6 +6,7 @@ must only panic explicitly
 import grants
 import ./codes
 import ./scale { Scale, ScaleError, ScaleReading, Session }
+import ./weights { Tare }
 
 // The scale may show any Int, so what's left once the box is taken off may be too low for one.
 pub type ProductGrams = i128 where it <= Int.max_value()
@@ -41,20 +42,27 @@ spec fn reading_from(call: CallOf<Scale.next>) -> ScaleReading? {
   }
 }
 
-spec fn is_good(reading: ScaleReading) -> Bool { reading.is_stable and reading.grams >= 0 }
+spec fn is_good(reading: ScaleReading, tare: Tare) -> Bool {
+  reading.is_stable and reading.grams - tare.units >= 0
+}
 
-// `kept` is `given`, one for one, with nothing changed but the spelling of the codes.
-spec fn are_kept_as(given: [ScaleReading], kept: [Reading]) -> Bool {
+// `kept` is `given`, one for one, with nothing changed but the tare and the codes' spelling.
+spec fn are_kept_as(given: [ScaleReading], kept: [Reading], tare: Tare) -> Bool {
   given.size == kept.size and every i in 0..given.size {
     kept[i].line == given[i].line
       and kept[i].species == codes.species(given[i].species)
       and kept[i].form == codes.form(given[i].form)
-      and kept[i].grams == given[i].grams
+      and kept[i].grams == given[i].grams - tare.units
       and kept[i].is_stable == given[i].is_stable
   }
 }
 
-pub fn weigh_landing(output: grants.Readable, landing: Str) -> Weighed {
+spec fn is_taken_from(given: [ScaleReading], weighed: Weighed, tare: Tare) -> Bool {
+  are_kept_as(given.filter(reading => is_good(reading, tare)), weighed.accepted, tare)
+    and are_kept_as(given.filter(reading => not is_good(reading, tare)), weighed.rejected, tare)
+}
+
+pub fn weigh_landing(output: grants.Readable, landing: Str, tare: Tare) -> Weighed {
   // It opens one session, and that's this landing's.
   claim Scale.open.calls.size == 1
   claim before Scale.open(_, name) { name == landing }
@@ -66,6 +74,7 @@ pub fn weigh_landing(output: grants.Readable, landing: Str) -> Weighed {
 
   // The result is all that the session gave.
   claim take_weighings.calls.size <= 1
+  claim before take_weighings(_, used) { used == tare }
   claim never uses Scale.next except [take_weighings]
   claim if succeeds { last take_weighings returned taken and result == taken }
 
@@ -76,11 +85,11 @@ pub fn weigh_landing(output: grants.Readable, landing: Str) -> Weighed {
     :timed_out | :canceled => fail no_answer()
   }
 
-  take_weighings(edit session)
+  take_weighings(edit session, tare)
 }
 
 // Reads the session in one of the folder's entries, whichever landing it's for.
-pub fn weigh_entry(folder: grants.Readable, name: [u8]) -> Contents {
+pub fn weigh_entry(folder: grants.Readable, name: [u8], tare: Tare) -> Contents {
   // It opens one session, and that's this entry's.
   claim Scale.open_in.calls.size == 1
   claim before Scale.open_in(_, entry) { entry == name }
@@ -94,6 +103,7 @@ pub fn weigh_entry(folder: grants.Readable, name: [u8]) -> Contents {
   }
 
   claim take_weighings.calls.size <= 1
+  claim before take_weighings(_, used) { used == tare }
   claim never uses Scale.next except [take_weighings]
 
   var session = match Session.open_in(folder, name) {
@@ -104,11 +114,11 @@ pub fn weigh_entry(folder: grants.Readable, name: [u8]) -> Contents {
   }
 
   landing = session.landing()
-  weighed = take_weighings(edit session) catch error { return :broken(landing, error) }
+  weighed = take_weighings(edit session, tare) catch error { return :broken(landing, error) }
   :complete(landing, weighed)
 }
 
-fn take_weighings(edit session: Session) -> Weighed {
+fn take_weighings(edit session: Session, tare: Tare) -> Weighed {
   // There's no result until the scale has closed the session.
   claim if succeeds { last Scale.next returned :ok(:closed) }
 
@@ -127,11 +137,8 @@ fn take_weighings(edit session: Session) -> Weighed {
     result.accepted.size + result.rejected.size == Scale.next.calls.size - 1
   }
 
-  // Each is kept once, in order and as the scale gave it, and is accepted exactly if it's good.
-  claim if succeeds {
-    are_kept_as(arrived().filter(reading => is_good(reading)), result.accepted)
-      and are_kept_as(arrived().filter(reading => not is_good(reading)), result.rejected)
-  }
+  // Each is kept once, in order and less the tare, and is accepted exactly if it's good.
+  claim if succeeds { is_taken_from(arrived(), result, tare) }
 
   // No good weighing is rejected.
   claim if succeeds {
@@ -141,12 +148,14 @@ fn take_weighings(edit session: Session) -> Weighed {
   var weighed = Weighed { accepted: [], rejected: [] }
   loop {
     invariant weighed.accepted.size + weighed.rejected.size == Scale.next.calls.size
-    invariant are_kept_as(arrived().filter(reading => is_good(reading)), weighed.accepted)
-    invariant are_kept_as(arrived().filter(reading => not is_good(reading)), weighed.rejected)
+    invariant is_taken_from(arrived(), weighed, tare)
 
     match session.next() {
-      :ok(:accepted(reading)) => weighed.accepted.push(with_standard_codes(reading))
-      :ok(:rejected(reading)) => weighed.rejected.push(with_standard_codes(reading))
+      :ok(:accepted(shown)) if shown.grams >= tare.units =>
+        weighed.accepted.push(without_box(shown, tare))
+
+      // The library doesn't know the tare, so it accepts a weighing that's lighter than its box.
+      :ok(:accepted(shown) | :rejected(shown)) => weighed.rejected.push(without_box(shown, tare))
       :ok(:closed) => return weighed
       :failed(error) => fail error
       :malformed => fail broken_answer()
@@ -155,12 +164,12 @@ fn take_weighings(edit session: Session) -> Weighed {
   }
 }
 
-fn with_standard_codes(shown: ScaleReading) -> Reading {
+fn without_box(shown: ScaleReading, tare: Tare) -> Reading {
   Reading {
     line: shown.line,
     species: codes.species(shown.species),
     form: codes.form(shown.form),
-    grams: shown.grams,
+    grams: i128(shown.grams) - tare.units,
     is_stable: shown.is_stable,
   }
 }

@@ -1,7 +1,7 @@
 // These tests call the real Rust library.
 
-fn weigh_mixed(landing: Str = "L-1") -> Weighed {
-  weigh_landing(grants.readable("testdata/sessions/mixed.txt"), landing)
+fn weigh_mixed(landing: Str = "L-1", tare: Tare = 0) -> Weighed {
+  weigh_landing(grants.readable("testdata/sessions/mixed.txt"), landing, tare)
 }
 
 test "unstable and negative weighings are rejected, and the session goes on" {
@@ -17,6 +17,26 @@ test "unstable and negative weighings are rejected, and the session goes on" {
   ]
 }
 
+test "the tare comes off every weighing, and one that's lighter than its box is rejected" {
+  weighed = weigh_mixed(tare: 0.25)
+  expect weighed.accepted.map(reading => (reading.line, reading.grams)) == [(2, 750)]
+  expect weighed.rejected.map(reading => (reading.line, reading.grams))
+    == [(3, 740), (5, -250), (6, -251), (7, -255)]
+}
+
+test "an empty box is accepted, and a gram less isn't" {
+  expect weigh_mixed(tare: 1).accepted.map(reading => reading.grams) == [0]
+  expect weigh_mixed(tare: 1.001).accepted == []
+}
+
+test "the largest tare comes off the lowest weight exactly" {
+  lowest = Int.min_value()
+  shown = ScaleReading { line: 2, species: "COD", form: "whole", grams: lowest, is_stable: true }
+  Scale.next.answer_next(:ok(:rejected(shown)))
+  Scale.next.answer_next(:ok(:closed))
+  expect weigh_mixed(tare: 9223372036854775.807).rejected[0].grams == i128(lowest) - Int.max_value()
+}
+
 test "two boxes that weigh the same are both kept" {
   shown = ScaleReading { line: 2, species: "COD", form: "gutted", grams: 25_000, is_stable: true }
   Scale.next.answer_next(:ok(:accepted(shown)))
@@ -28,7 +48,7 @@ test "two boxes that weigh the same are both kept" {
 }
 
 test "a session may have no weighings" {
-  expect weigh_landing(grants.readable("testdata/sessions/empty.txt"), "L-1")
+  expect weigh_landing(grants.readable("testdata/sessions/empty.txt"), "L-1", 0)
     == Weighed { accepted: [], rejected: [] }
 }
 
@@ -37,17 +57,21 @@ test "another landing's session is refused" {
 }
 
 test "a session that would lose weighings is refused" {
-  expect weigh_landing(grants.readable("testdata/sessions/unclosed.txt"), "L-1") fails ScaleError {
-    message: "the session wasn't closed, so weighings may be missing",
-  }
+  expect weigh_landing(
+    grants.readable("testdata/sessions/unclosed.txt"),
+    "L-1",
+    0,
+  ) fails ScaleError { message: "the session wasn't closed, so weighings may be missing" }
 
   expect weigh_landing(
     grants.readable("testdata/sessions/after_close.txt"),
     "L-1",
+    0,
   ) fails ScaleError { message: "line 4: there's more after the session was closed" }
   expect weigh_landing(
     grants.readable("testdata/sessions/wrong_unit.txt"),
     "L-1",
+    0,
   ) fails ScaleError {
     message: "line 2: expected CLOSE, or a weighing such as ST COD gutted 412350 g",
   }
@@ -71,10 +95,13 @@ test "a session that isn't known to be open gives no result" {
   expect Scale.next never called
 }
 
-fn weigh_named(name: Str) -> Contents { weigh_entry(grants.readable("testdata/sessions"), name) }
+fn weigh_named(name: Str, tare: Tare = 0) -> Contents {
+  weigh_entry(grants.readable("testdata/sessions"), name, tare)
+}
 
 test "an entry in a folder gives its landing, and the same weighings" {
   expect weigh_named("mixed.txt") == :complete("L-1", weigh_mixed())
+  expect weigh_named("mixed.txt", 0.25) == :complete("L-1", weigh_mixed(tare: 0.25))
   expect weigh_named("third_landing.txt") is :complete("L-3", _)
 }
 
@@ -85,7 +112,7 @@ test "an entry that's refused after its OPEN line still belongs to that landing"
 }
 
 test "an entry that can't be opened belongs to no landing" {
-  expect weigh_entry(grants.readable("testdata"), "sessions")
+  expect weigh_entry(grants.readable("testdata"), "sessions", 0)
     == :unopened(ScaleError { message: "not a plain file" })
   expect weigh_named("gone.txt") is :unopened(error) and error.message.starts_with("No such file")
 

@@ -2,6 +2,10 @@
 // from the landed weight. Both use integers only.
 
 pub type Grams = Int where it >= 0
+pub type Kilograms = Decimal(3)  // Its units are grams.
+
+// The weight of one empty box.
+pub type Tare = Kilograms where it >= 0, "can't be negative"
 
 // Factors and tolerances are exact, and are held as a whole number of millionths.
 pub type Millionths = Decimal(6)
