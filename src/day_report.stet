@@ -1,10 +1,10 @@
 // The report that an officer chooses a day's inspections from.
 import ./day { Day, Refusal }
 import ./landing_row { Row }
-import ./report { kilograms, lay_out }
-import ./weights { Tolerance }
+import ./report { kilograms, lay_out, settings_text }
+import ./weights { Tare, Tolerance }
 
-pub fn render(tolerance: Tolerance, ranked: Day) -> Text {
+pub fn render(tolerance: Tolerance, tare: Tare, ranked: Day) -> Text {
   // No landing or refused file is left out of the report along with its table.
   claim before landings_table(listed) { listed == ranked.rows }
   claim before refusals_table(listed) { listed == ranked.refusals }
@@ -16,8 +16,7 @@ pub fn render(tolerance: Tolerance, ranked: Day) -> Text {
     last refusals_table returned table and result.contains(table)
   }
 
-  percent = tolerance.text().without_trailing_zeros()
-  var sections: List<Text> = ["Day's landings, tolerance {percent}%\n"]
+  var sections: List<Text> = ["Day's landings, {settings_text(tolerance, tare)}\n"]
   if not ranked.rows.is_empty() { sections.push(landings_table(ranked.rows)) }
   if not ranked.refusals.is_empty() { sections.push(refusals_table(ranked.refusals)) }
   sections.push(summary(ranked))

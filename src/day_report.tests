@@ -20,7 +20,7 @@ test "a report has a dash wherever there's nothing to show" {
     ],
   }
 
-  expect render(7.5, ranked) == """
+  expect render(7.5, 0, ranked) == """
     Day's landings, tolerance 7.5%
 
     Landing  File   Logbook kg  Landed kg  In doubt kg  Worst species  Gap kg  Result
@@ -38,7 +38,7 @@ test "a report has a dash wherever there's nothing to show" {
 }
 
 test "empty tables are left out" {
-  expect render(10, Day { rows: [], refusals: [] })
+  expect render(10, 0, Day { rows: [], refusals: [] })
     == "Day's landings, tolerance 10%\n\n0 of 0 landings need attention, 0 files refused.\n"
 }
 
@@ -52,7 +52,7 @@ test "large counts are all written the same way" {
 test "no name can add a line, or send commands to the officer's terminal" {
   name = "\u{1b}[2J\n".repeat(each(1, 20))
   file = concat([name, [0xff]])
-  text = render(10, Day {
+  text = render(10, 0, Day {
     rows: [Row { landing: name, verdict: :no_logbook, declared: none, file }],
     refusals: [Refusal { file, landing: name, reason: name }],
   })

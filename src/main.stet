@@ -91,9 +91,10 @@ fn run_landing(options: Options, name: Text, scale: Path) -> Bool {
   }
 
   // The report is of that result, and it's printed once, whole.
-  claim before report.render(landing, tolerance, reconciliation) {
+  claim before report.render(landing, tolerance, tare, reconciliation) {
     landing == name
       and tolerance == options.tolerance
+      and tare == options.tare
       and last reconcile.reconcile returned reconciled
       and reconciliation == reconciled
   }
@@ -143,7 +144,7 @@ fn run_landing(options: Options, name: Text, scale: Path) -> Bool {
     fail Failure { message: e.message() }
   }
 
-  text = report.render(name, options.tolerance, reconciliation)
+  text = report.render(name, options.tolerance, options.tare, reconciliation)
   print_report(text)
   reconciliation.needs_attention()
 }
@@ -174,8 +175,11 @@ fn run_day(options: Options, folder: Path) -> Bool {
   }
 
   // The report and the verdict are of that result, and the report is printed once, whole.
-  claim before day_report.render(tolerance, shown) {
-    tolerance == options.tolerance and last day.rank returned ranked and shown == ranked
+  claim before day_report.render(tolerance, tare, shown) {
+    tolerance == options.tolerance
+      and tare == options.tare
+      and last day.rank returned ranked
+      and shown == ranked
   }
 
   claim before io.write_stdout(bytes) {
@@ -203,7 +207,7 @@ fn run_day(options: Options, folder: Path) -> Bool {
 
   files = read_sessions(grants.readable(folder), names, options.tare)
   ranked = day.rank(files, declared, published, options.tolerance)
-  print_report(day_report.render(options.tolerance, ranked))
+  print_report(day_report.render(options.tolerance, options.tare, ranked))
   ranked.needs_attention()
 }
 

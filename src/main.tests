@@ -121,6 +121,7 @@ fn expect_outcome(
   session_file: Str,
   expected: CommandResult,
   landing: Str = "L-1",
+  options: Str = "",
 ) {
   files = [
     ("logbook.csv", logbook_text.bytes),
@@ -128,7 +129,7 @@ fn expect_outcome(
   ]
   scenarios.run(main, autostart: false, files: files, () => {
     expect run_command(
-      "{landing} --logbook logbook.csv --factors factors.csv --scale testdata/sessions/{session_file} --tolerance 10"
+      "{landing} --logbook logbook.csv --factors factors.csv --scale testdata/sessions/{session_file} --tolerance 10 {options}"
     ) == expected
   })
 }
@@ -280,6 +281,137 @@ test "a flagged species with a very long code is in the report" with scenarios {
   )
 }
 
+test "the tare comes off once for each weighing" with scenarios {
+  stdout = """
+    Landing L-1, tolerance 10%, tare 3.000 kg
+
+    Species  Weighings  Logbook kg  Landed kg  Gap kg  Allowed kg  Result
+    COD              4     100.000    100.000   0.000      10.000  ok
+
+    0 of 1 species flagged, 0 weighings unassigned, 0 rejected.
+
+    """
+  expect_outcome(
+    "species,live_kg\nCOD,100\n",
+    "four_boxes.txt",
+    CommandResult { exit_code: 0, stdout },
+    options: "--tare 3",
+  )
+}
+
+test "the tare comes off before the factor is applied and the result is rounded" with scenarios {
+  stdout = """
+    Landing L-1, tolerance 10%, tare 2.500 kg
+
+    Species  Weighings  Logbook kg  Landed kg  Gap kg  Allowed kg  Result
+    COD              2      64.480     58.618   5.862       5.861  FLAGGED
+    HAD              2      55.000     50.000   5.000       5.000  ok
+
+    1 of 2 species flagged, 0 weighings unassigned, 0 rejected.
+
+    """
+  expect_outcome(
+    "species,live_kg\nCOD,64.48\nHAD,55\n",
+    "gutted_boxes.txt",
+    CommandResult { exit_code: 1, stdout },
+    options: "--tare 2.5",
+  )
+}
+
+test "an unassigned or rejected weighing shows its product weight" with scenarios {
+  stdout = """
+    Landing L-1, tolerance 10%, tare 2.500 kg
+
+    Species  Weighings  Logbook kg  Landed kg  Gap kg  Allowed kg  Result
+    COD              1      35.000     35.100  -0.100       3.510  ok
+
+    Unassigned weighings
+    Line  Species  Form    Product kg  Reason
+       4  LIN      gutted      12.000  no factor
+
+    Rejected weighings
+    Line  Species  Form    Product kg  Reason
+       2  COD      gutted      29.400  unstable
+       5  POK      whole       40.000  unstable, not weighed again
+
+    0 of 1 species flagged, 1 weighing unassigned, 2 rejected, 1 not weighed again.
+
+    """
+  expect_outcome(
+    "species,live_kg\nCOD,35\n",
+    "listed_boxes.txt",
+    CommandResult { exit_code: 1, stdout },
+    options: "--tare 2.5",
+  )
+}
+
+test "a tare of zero is the same as none" with scenarios {
+  stdout = """
+    Landing L-1, tolerance 10%
+
+    Species  Weighings  Logbook kg  Landed kg   Gap kg  Allowed kg  Result
+    COD              4     100.000    112.000  -12.000      11.200  FLAGGED
+
+    1 of 1 species flagged, 0 weighings unassigned, 0 rejected.
+
+    """
+  expect_outcome(
+    "species,live_kg\nCOD,100\n",
+    "four_boxes.txt",
+    CommandResult { exit_code: 1, stdout },
+    options: each("", "--tare 0", "--tare 0.000"),
+  )
+}
+
+test "a weighing that's lighter than its box is rejected, and takes nothing off a total"
+    with scenarios {
+  stdout = """
+    Landing L-1, tolerance 10%, tare 3.000 kg
+
+    Species  Weighings  Logbook kg  Landed kg  Gap kg  Allowed kg  Result
+    COD              1     100.000    100.000   0.000      10.000  ok
+
+    Rejected weighings
+    Line  Species  Form    Product kg  Reason
+       3  COD      whole       -0.001  negative
+       4  HAD      whole        0.000  unstable
+       5  HAD      whole       -2.500  unstable and negative
+       6  POK      gutted      -3.000  negative
+
+    0 of 1 species flagged, 0 weighings unassigned, 4 rejected.
+
+    """
+  expect_outcome(
+    "species,live_kg\nCOD,100\n",
+    "light_boxes.txt",
+    CommandResult { exit_code: 0, stdout },
+    options: "--tare 3",
+  )
+}
+
+test "an empty box doesn't settle a full one" with scenarios {
+  stdout = """
+    Landing L-1, tolerance 10%, tare 3.000 kg
+
+    Species  Weighings  Logbook kg  Landed kg  Gap kg  Allowed kg  Result
+    COD              1       0.000      0.000   0.000       0.000  INCOMPLETE
+
+    Rejected weighings
+    Line  Species  Form   Product kg  Reason
+       2  COD      whole      25.000  unstable, not weighed again
+       4  COD      whole      -1.000  negative
+
+    0 of 1 species flagged, 0 weighings unassigned, 2 rejected, 1 not weighed again.
+
+    """
+  expect_outcome(
+    "species,live_kg\nCOD,0\n",
+    "empty_box.txt",
+    CommandResult { exit_code: 1, stdout },
+    options: "--tare 3",
+  )
+}
+
 // The program lists a day's folder on the simulated disk, and the library reads it from testdata/.
 const day_files: [(Str, [u8])] = embed "../testdata/days/"
 
@@ -399,6 +531,27 @@ test "a refused file doesn't stop the day" with scenarios {
 
     """
   expect_day("--day testdata/days/refused", logbook_text, CommandResult { exit_code: 1, stdout })
+}
+
+test "the tare applies to every landing of a day, and to its weight in doubt" with scenarios {
+  logbook_text = "landing,species,live_kg\nL-1,COD,100\nL-2,HAD,70\nL-3,COD,50\nL-5,POK,36\n"
+  stdout = """
+    Day's landings, tolerance 10%, tare 2.500 kg
+
+    Landing  File      Logbook kg  Landed kg  In doubt kg  Worst species   Gap kg  Result
+    L-4      0900.txt           -     35.100       39.100  -                    -  NO LOGBOOK
+    L-5      -             36.000          -       36.000  -                    -  NOT WEIGHED
+    L-3      0800.txt      50.000     50.000       35.000  -                    -  INCOMPLETE
+    L-2      0700.txt      70.000    100.000       30.000  HAD            -30.000  FLAGGED
+    L-1      0600.txt     100.000    102.000        0.000  -                    -  ok
+
+    4 of 5 landings need attention, 0 files refused.
+
+    """
+  expect_day("--day testdata/days/boxes --tare 2.5", logbook_text, CommandResult {
+    exit_code: 1,
+    stdout,
+  })
 }
 
 test "a day's logbook may have no rows" with scenarios {

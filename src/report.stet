@@ -4,9 +4,14 @@ import unicode
 import ./reconcile { Reconciliation, SpeciesLine }
 import ./rejections { Rejection }
 import ./session { Reading, Weighing }
-import ./weights { Tolerance, exceeds_tolerance }
+import ./weights { Tare, Tolerance, exceeds_tolerance }
 
-pub fn render(landing: Str, tolerance: Tolerance, reconciliation: Reconciliation) -> Text {
+pub fn render(
+  landing: Str,
+  tolerance: Tolerance,
+  tare: Tare,
+  reconciliation: Reconciliation,
+) -> Text {
   // The species table is of all the lines, at the tolerance that they were flagged by.
   claim before species_table(lines, used) { lines == reconciliation.lines and used == tolerance }
 
@@ -25,9 +30,8 @@ pub fn render(landing: Str, tolerance: Tolerance, reconciliation: Reconciliation
     last rejected_table returned table and result.contains(table)
   }
 
-  percent = tolerance.text().without_trailing_zeros()
   var sections: List<Text> = [
-    "Landing {printf.replace_control_chars(landing)}, tolerance {percent}%\n",
+    "Landing {printf.replace_control_chars(landing)}, {settings_text(tolerance, tare)}\n",
   ]
   if not reconciliation.lines.is_empty() {
     sections.push(species_table(reconciliation.lines, tolerance))
@@ -46,6 +50,12 @@ pub fn render(landing: Str, tolerance: Tolerance, reconciliation: Reconciliation
   // The species table, if there is one, is the second section.
   prove sections[..2].join("\n").contains(sections[1])
   sections.join("\n")
+}
+
+// How either report's first line ends.
+pub fn settings_text(tolerance: Tolerance, tare: Tare) -> Text {
+  ending = if tare == 0 { "" } else { ", tare {kilograms(tare.units)} kg" }
+  "tolerance {tolerance.text().without_trailing_zeros()}%{ending}"
 }
 
 fn species_table(lines: [SpeciesLine], tolerance: Tolerance) -> Text {

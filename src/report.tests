@@ -5,6 +5,10 @@ expect kilograms(-5) == "-0.005"
 expect kilograms(1_200_050) == "1200.050"
 expect kilograms(Int.min_value()) == "-9223372036854775.808"
 
+expect settings_text(10, 0) == "tolerance 10%"
+expect settings_text(10, 0.001) == "tolerance 10%, tare 0.001 kg"
+expect settings_text(7.5, 1200) == "tolerance 7.5%, tare 1200.000 kg"
+
 fn reading(line: Int, grams: Int, is_stable: Bool) -> Reading {
   Reading { line, species: "LIN", form: "gutted", grams, is_stable }
 }
@@ -35,7 +39,7 @@ test "a report has the species, and every weighing that was left out of them" {
     ],
   }
 
-  expect render("L-1", 7.5, reconciliation) == """
+  expect render("L-1", 7.5, 0, reconciliation) == """
     Landing L-1, tolerance 7.5%
 
     Species  Weighings  Logbook kg  Landed kg  Gap kg  Allowed kg  Result
@@ -58,13 +62,13 @@ test "a report has the species, and every weighing that was left out of them" {
 }
 
 test "empty tables are left out" {
-  expect render("L-1", 10, Reconciliation { lines: [], unassigned: [], rejected: [] })
+  expect render("L-1", 10, 0, Reconciliation { lines: [], unassigned: [], rejected: [] })
     == "Landing L-1, tolerance 10%\n\n0 of 0 species flagged, 0 weighings unassigned, 0 rejected.\n"
 }
 
 test "a code can't send commands to the officer's terminal" {
   hidden = Reading { ..reading(2, 1, false), species: "\u{1b}[2J" }
-  expect not render("\u{1b}[8m", 10, Reconciliation {
+  expect not render("\u{1b}[8m", 10, 0, Reconciliation {
     lines: [],
     unassigned: [],
     rejected: [settled(hidden)],
@@ -104,7 +108,7 @@ test "a report grows only in step with what it lists" (drawn: CodeSizes) {
     is_settled: false,
   })
 
-  report = render("L-1", 10, Reconciliation { lines, unassigned: weighings, rejected })
+  report = render("L-1", 10, 0, Reconciliation { lines, unassigned: weighings, rejected })
 
   code_bytes = sizes.sum(((species, form)) => 3 * species + 2 * form)
   expect code_bytes <= report.size <= code_bytes + 3 * sizes.size * 200
