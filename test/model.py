@@ -16,8 +16,9 @@ def kilograms(grams):
     return f"{'-' if grams < 0 else ''}{abs(grams) // 1000}.{abs(grams) % 1000:03}"
 
 
-def model(estimates, factors, readings, tolerance):
+def model(estimates, factors, shown, tolerance, tare):
     """Returns the exit code, and the words on each line of the report that isn't blank."""
+    readings = [(status, species, form, grams - tare) for status, species, form, grams in shown]
     declared, landed, unassigned, rejected = {}, {}, [], []
     for species, grams in estimates:
         declared[species] = declared.get(species, 0) + grams
@@ -57,7 +58,7 @@ def model(estimates, factors, readings, tolerance):
         verdict = "FLAGGED" if is_flagged else "INCOMPLETE" if species in incomplete else "ok"
         lines.append(f"{species} {len(weights)} {figures} {verdict}")
 
-    report = [f"Landing L-1, tolerance {tolerance}%"]
+    report = [f"Landing L-1, tolerance {tolerance}%" + f", tare {kilograms(tare)} kg" * (tare > 0)]
     if lines:
         report += ["Species Weighings Logbook kg Landed kg Gap kg Allowed kg Result", *lines]
     for title, rows in [("Unassigned", unassigned), ("Rejected", rejected)]:
@@ -91,6 +92,15 @@ def logbook_of_trips(rng, estimates, codes):
     return [",".join(row[column] for column in order) for row in cells]
 
 
+def run(tolerance, tare):
+    """Returns what the model does, and what was printed on standard error."""
+    arguments = "L-1 --logbook logbook.csv --factors factors.csv --scale session --tolerance"
+    option = [] if tare is None else ["--tare", kilograms(tare)]
+    command = [os.environ["PROGRAM"], *arguments.split(), tolerance, *option]
+    ran = subprocess.run(command, capture_output=True, text=True)
+    return (ran.returncode, [line.split() for line in ran.stdout.splitlines() if line]), ran.stderr
+
+
 def check(seed, species_count, weighing_count, max_grams):
     rng = random.Random(seed)
     codes = [f"S{number}" for number in range(species_count)]
@@ -109,19 +119,20 @@ def check(seed, species_count, weighing_count, max_grams):
 
     write("factors.csv", ["species,form,factor", *(f"{s},{f},{x}" for (s, f), x in factors.items())])
     write("session", ["OPEN L-1", *("%s %s %s %d g" % reading for reading in readings), "CLOSE"])
-    arguments = "L-1 --logbook logbook.csv --factors factors.csv --scale session --tolerance"
-    expected = model(estimates, factors, readings, tolerance)
+    expected = model(estimates, factors, readings, tolerance, 0)
 
     # The model never sees other landings' rows, since they must make no difference.
     one_trip = ["species,live_kg", *(f"{s},{kilograms(g)}" for s, g in estimates)]
     for logbook in [one_trip, logbook_of_trips(rng, estimates, codes)]:
         write("logbook.csv", logbook)
-        run = subprocess.run(
-            [os.environ["PROGRAM"], *arguments.split(), tolerance], capture_output=True, text=True
-        )
+        actual, errors = run(tolerance, None)
+        assert actual == expected, f"seed {seed}, {logbook[:5]}: {errors}{str(actual)[:2000]}"
 
-        actual = run.returncode, [line.split() for line in run.stdout.splitlines() if line]
-        assert actual == expected, f"seed {seed}, {logbook[:5]}: {run.stderr}{run.stdout[:2000]}"
+    # Some boxes are empty, and some weighings are lighter than the box.
+    tare = rng.randint(0, max_grams * 2 // 3)
+    actual, errors = run(tolerance, tare)
+    expected = model(estimates, factors, readings, tolerance, tare)
+    assert actual == expected, f"seed {seed}, tare {tare}: {errors}{str(actual)[:2000]}"
 
 
 # Weights of a few grams often land exactly on a half gram, or on the tolerance.
