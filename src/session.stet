@@ -42,12 +42,12 @@ spec fn reading_from(call: CallOf<Scale.next>) -> ScaleReading? {
   }
 }
 
-spec fn is_good(reading: ScaleReading, tare: Tare) -> Bool {
+pub spec fn is_good(reading: ScaleReading, tare: Tare) -> Bool {
   reading.is_stable and reading.grams - tare.units >= 0
 }
 
 // `kept` is `given`, one for one, with nothing changed but the tare and the codes' spelling.
-spec fn are_kept_as(given: [ScaleReading], kept: [Reading], tare: Tare) -> Bool {
+pub spec fn are_kept_as(given: [ScaleReading], kept: [Reading], tare: Tare) -> Bool {
   given.size == kept.size and every i in 0..given.size {
     kept[i].line == given[i].line
       and kept[i].species == codes.species(given[i].species)
@@ -57,7 +57,8 @@ spec fn are_kept_as(given: [ScaleReading], kept: [Reading], tare: Tare) -> Bool 
   }
 }
 
-spec fn is_taken_from(given: [ScaleReading], weighed: Weighed, tare: Tare) -> Bool {
+// What's made of the weighings that the scale gave, with this tare.
+pub spec fn is_taken_from(given: [ScaleReading], weighed: Weighed, tare: Tare) -> Bool {
   are_kept_as(given.filter(reading => is_good(reading, tare)), weighed.accepted, tare)
     and are_kept_as(given.filter(reading => not is_good(reading, tare)), weighed.rejected, tare)
 }
