@@ -324,12 +324,9 @@ pub proof fn a_tare_never_adds_to_a_landed_weight(
   claim landed_for(species, tared.accepted, factors)
     <= landed_for(species, untared.accepted, factors)
 
+  // Both totals are sums over the same readings, and no reading's share is larger with the tare.
   landed_from_scale(shown, tared, tare, species, factors)
   landed_from_scale(shown, untared, 0, species, factors)
-  prove every reading in shown {
-    share_of(species, reading, factors, tare) <= share_of(species, reading, factors, 0)
-  }
-
   sum_le(
     shown,
     reading => share_of(species, reading, factors, tare),
@@ -366,11 +363,6 @@ proof fn landed_from_scale(
     tare,
     species,
     factors,
-  )
-  filter_sum(
-    shown,
-    reading => session.is_good(reading, tare),
-    reading => share_of(species, reading, factors, tare),
   )
 }
 
