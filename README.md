@@ -33,11 +33,11 @@ Line  Species  Form    Product kg  Reason
 
 The gap is the logbook's estimate minus the landed live weight, so a negative gap is undeclared fish.
 
-A rejected weighing counts toward no total, and gives its species no line. If it's of more than zero
-grams, it's marked `not weighed again`, unless a later line has an accepted weighing of the same species
-and form, also of more than zero grams. That one may be unassigned, and it settles any number of earlier
-ones. **The scale doesn't identify boxes,** so another box of the same product also settles it, however
-light that box is.
+A rejected weighing counts toward no total, and gives its species no line. If its product weight is above
+zero, it's marked `not weighed again`, unless a later line has an accepted weighing of the same species
+and form, whose product weight is also above zero. That one may be unassigned, and it settles any number of
+earlier ones. **The scale doesn't identify boxes,** so another box of the same product also settles it,
+however little is in that box.
 
 A line that isn't flagged says `INCOMPLETE` in place of `ok` if its species has a weighing that's
 unassigned or not weighed again. Its figures leave that weighing out, and it isn't counted as flagged.
@@ -47,6 +47,19 @@ unassigned or not weighed again. Its figures leave that weighing out, and it isn
 | 0 | Nothing is flagged, unassigned or marked as not weighed again. |
 | 1 | A species is flagged, or a weighing is unassigned or not weighed again. |
 | 2 | An input is wrong or can't be read, or the report can't be written. |
+
+## The weight of the box
+`--tare KG` gives the weight of one empty box. **It's only for a scale that doesn't take the box off by
+itself,** or the box would come off twice. There's one tare for the whole run, whatever the species or form,
+and with `--day` it applies to every landing.
+
+A weighing's *product weight* is what the scale showed, less the tare. It comes off once for each weighing,
+however many boxes were on the scale, before the factor is applied and the result is rounded. "Product kg"
+and a day's weight in doubt go by the product weight. Unless the tare is zero, the report's first line
+shows it, as in `Landing L-1, tolerance 10%, tare 2.500 kg`.
+
+A weighing that's lighter than the tare has a negative product weight. So it's rejected as `negative`, and
+isn't marked as not weighed again.
 
 ## A day's landings
 `--day FOLDER` takes the place of the landing's name and `--scale`. The logbook is taken to cover that day
@@ -112,6 +125,7 @@ bytes of the landing's name, and refused files by the bytes of theirs.
 - **`--factors`** is a CSV with the columns `species`, `form` and `factor` (at least 1, with up to 6
   decimals). Any form can be listed, and `whole` needs no row. The factors in example/ are only samples.
 - **`--tolerance`** is a percentage of the landed weight, such as `10` or `7.5`.
+- **`--tare`** is optional, and is in kilograms: zero or more, with up to 3 decimals.
 - **`--scale`** is one session's output from the scale, as a file, or as a named pipe that's read until
   its writer closes it. The Rust library's sandbox can't read a device or standard input. `ST` is
   stable, `US` is unstable, and weights are whole grams:
@@ -133,10 +147,12 @@ Proved of a run for one landing, for all inputs:
   only whole fish get a factor that no row gives. Two codes match exactly when only ASCII case or
   surrounding spaces differ.
 - **The session.** The weighings come from one session, opened under the landing's name. Each that the
-  scale's library reports is kept once, in order, with its line, species, form, weight and stability.
-  It's accepted exactly when it's stable and not negative. No report is printed until the library has
-  said that the session is closed, and a session is only refused if the library refuses it or gives no
-  usable answer.
+  scale's library reports is kept once, in order, with its line, species, form and stability, and its
+  weight less the given tare. It's accepted exactly when it's stable and that product weight isn't
+  negative. No report is printed until the library has said that the session is closed, and a session is
+  only refused if the library refuses it or gives no usable answer.
+- **A tare** never makes a species' landed weight more than it would be with none, and has no part in what
+  the logbook declared.
 - **Live weight** is the product weight times the factor, rounded half up to a gram, and is never less
   than the product weight.
 - **The lines.** Every accepted weighing is on exactly one species line, or is unassigned because it
@@ -160,14 +176,14 @@ Proved of a run for one landing, for all inputs:
   report is made from that result, and is all that's printed on standard output.
 - **The exit code,** for a valid command line, is 2 exactly when reading, weighing, totaling or writing
   failed. Otherwise the whole report was written, and it's 1 if anything is flagged, unassigned or not
-  weighed again, and 0 if nothing is. It's never 0 while a species that the scale showed any weight of
+  weighed again, and 0 if nothing is. It's never 0 while a species with any product weight above zero
   has no line.
 
 Proved of a day, for all inputs:
 - **The inputs.** Each landing gets the estimates that it would get alone. Once it's split into rows, the
   logbook is accepted exactly when they're all valid. Every name in the folder's listing that doesn't
   begin with a dot is one file. It belongs to the landing that the scale's library gives for it, and its
-  weighings are taken and reconciled as above.
+  weighings are taken and reconciled as above, with the given tare.
 - **Nothing is overlooked.** Every landing that the logbook or a file names has exactly one row, and no
   other has any. Every file is on one row or is listed once as refused, and never both.
 - **Refusals.** A file is refused if the library wouldn't open it, or else if its landing has another
@@ -186,9 +202,9 @@ The proofs assume that Stet's libraries keep their claims. They don't say that t
 or runs out of memory.
 
 Checked at run time, on each weighing as it arrives from Rust: the library rejects it exactly when it's
-unstable or negative. If it ever got that wrong, the program would stop with code 101 and no report. The
-proofs about the session rely on this check, and fail if it's loosened. test/wrong_verdict.sh builds the
-program with a library that misjudges weighings, and sees it stop.
+unstable or the scale showed less than zero. If it ever got that wrong, the program would stop with code 101
+and no report. The proofs about the session rely on this check. test/wrong_verdict.sh builds the program
+with a library that misjudges weighings, and sees it stop.
 
 Only tested:
 - All of the Rust code, which includes reading the scale's lines, and refusing an unfinished session or
@@ -198,9 +214,10 @@ Only tested:
   and that a valid file is accepted.
 - Reading the command line, and the exit code for a wrong one.
 - That `unicode.format_table` gives one line for each row, with its cells. It has no claims.
-- The rest of the report's text: the headings, the cells of an unassigned or rejected weighing's row,
-  the cells of a day's tables, the summaries, and that the report grows only in step with its inputs.
+- The rest of the report's text: the first line, the headings, the cells of an unassigned or rejected
+  weighing's row, the cells of a day's tables, the summaries, and that the report grows only in step with
+  its inputs.
 
 test/model.py compares whole reports with an independent model, on up to 100,000 weighings.
 test/day_model.py does that for days of up to 2,000 landings with 200 weighings each, and checks their
-results against runs for single landings.
+results and totals against runs for single landings. Both run with and without a tare.
