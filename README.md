@@ -139,84 +139,86 @@ Other columns in either CSV file are ignored, so **don't write a comma in a numb
 `species,live_kg,note`, the row `COD,1,500` is read as 1 kg, with the note "500".
 
 ## What's proved, checked and tested
-Proved of a run for one landing, for all inputs:
-- **The logbook.** Each row found for this landing becomes one estimate, of exactly the weight written,
-  and a row that names another landing never does. Once it's split into rows, the logbook is accepted
-  exactly when they're all valid and, if it has a `landing` column, one of them is for this landing.
-- **Factors and codes.** Each row found in the factors gives its product exactly the factor written, and
-  only whole fish get a factor that no row gives. Two codes match exactly when only ASCII case or
-  surrounding spaces differ.
-- **The session.** The weighings come from one session, opened under the landing's name. Each that the
-  scale's library reports is kept once, in order, with its line, species, form and stability, and its
-  weight less the given tare. It's accepted exactly when it's stable and that product weight isn't
-  negative. No report is printed until the library has said that the session is closed, and a session is
-  only refused if the library refuses it or gives no usable answer.
-- **A tare** never makes a species' landed weight more than it would be with none, and has no part in what
-  the logbook declared.
+The proofs hold for all inputs. They start from the rows found in the CSV files, the weighings that the
+scale's Rust library reports, and the options as they were read. They end with the rows of the report's
+tables and the exit code. What comes before and after is [only tested](#only-tested).
+
+They assume that Stet's libraries keep their claims, and they don't say that the program never crashes or
+runs out of memory.
+
+### Proved of one landing
+- **The logbook.** Each row for this landing counts once, with exactly the weight written. If a `landing`
+  column is found, no other landing's row counts. The rows are accepted exactly when they're all valid
+  and, if there's such a column, at least one is for this landing.
+- **Factors.** Each row gives its species and form exactly the factor written. Only whole fish get a factor
+  that no row gives.
+- **Codes.** Two species or forms match exactly when they differ only in ASCII case or surrounding spaces.
+- **The session.** All the weighings come from one session, opened under the landing's name. No report is
+  printed until it's closed. It's only refused if the library refuses it or gives no usable answer.
+- **Weighings.** Each is kept once, in order, with the tare taken off once. It's accepted exactly when it's
+  stable and its product weight isn't negative.
+- **A tare** never adds to a species' landed weight, and never changes what the logbook declared.
 - **Live weight** is the product weight times the factor, rounded half up to a gram, and is never less
   than the product weight.
-- **The lines.** Every accepted weighing is on exactly one species line, or is unassigned because it
-  has no factor. A species has one line if it has an estimate or a weighing with a factor, and
-  otherwise none. The lines are in order of species, and a line's totals are the sums for that species
-  alone. Totaling only refuses a landing if a species weighs more than 2^63 - 1 grams.
+- **The lines.** Every accepted weighing is on exactly one species line, or is unassigned because it has no
+  factor. A species has one line if it's declared or has an accepted weighing with a factor, and otherwise
+  none. The lines are in order of species, and each totals that species alone. A total is only refused as
+  too large if it's over 2^63 - 1 grams.
 - **The flag.** A species is flagged exactly when its gap exceeds the tolerance percentage of its
   landed weight, which is exactly when the size of "Gap kg" is above "Allowed kg".
-- **Weighing again.** Each rejected weighing is marked as not weighed again exactly by the rule above,
-  going by the line numbers that the scale's library gives. Showing the mark in its row is only tested.
+- **Weighing again.** A rejected weighing counts as not weighed again exactly as
+  [Running it](#running-it) says.
 - **The verdict.** A flagged line says `FLAGGED`. Any other says `INCOMPLETE` if its species has a
   weighing that's unassigned or not weighed again, and otherwise `ok`. A line that says `ok` counts every
   accepted weighing of its species.
-- **The tables.** The species table is laid out from one row for each line, whose cells have that
-  line's verdict and its figures to the gram. The other two are laid out from one row for each
-  unassigned or rejected weighing. Each table is in the report unless it has no rows. Every row is
-  written once, in order, however long its cells are: as the next line of what the library's
-  `unicode.format_table` made of the ordinary rows, or as what it made of that row alone.
-- **The command.** The logbook and the factors are the files that its options name. All of this
-  landing's estimates are reconciled with all the factors and weighings, at the given tolerance. The
-  report is made from that result, and is all that's printed on standard output.
-- **The exit code,** for a valid command line, is 2 exactly when reading, weighing, totaling or writing
+- **The tables.** Each species line, unassigned weighing and rejected weighing has one row, in order. A
+  species' row has its verdict, and its figures to the gram. No table that has rows is left out.
+- **The command** reads the logbook and the factors that its options name, and reconciles all that it read
+  for this landing, at the given tolerance. It prints that report, and nothing else, on standard output.
+- **The exit code,** for a valid command line, is 2 exactly when reading the inputs, totaling or writing
   failed. Otherwise the whole report was written, and it's 1 if anything is flagged, unassigned or not
-  weighed again, and 0 if nothing is. It's never 0 while a species with any product weight above zero
-  has no line.
+  weighed again, and 0 if nothing is. When it's 0, every species with a product weight above zero has a
+  line. **That leaves out a species whose weighings are all lighter than the tare.**
 
-Proved of a day, for all inputs:
-- **The inputs.** Each landing gets the estimates that it would get alone. Once it's split into rows, the
-  logbook is accepted exactly when they're all valid. Every name in the folder's listing that doesn't
-  begin with a dot is one file. It belongs to the landing that the scale's library gives for it, and its
-  weighings are taken and reconciled as above, with the given tare.
-- **Nothing is overlooked.** Every landing that the logbook or a file names has exactly one row, and no
-  other has any. Every file is on one row or is listed once as refused, and never both.
-- **Refusals.** A file is refused if the library wouldn't open it, or else if its landing has another
-  file, or else if its session or its totals are refused. It has that reason, and no other file is refused.
-- **A row** is made from its own landing's file and estimates, and from no other's. Its result, totals,
-  weight in doubt and worst species follow the rules above. It's ok exactly when the landing has a logbook
-  row and one file, which isn't refused and passes the test that gives a single landing the exit code 0.
-- **The order** of the rows and of the refused files is as above.
-- **The report.** Each table is laid out from one row for each landing or refused file, and is in the
-  report unless it has no rows. The report is all that's printed on standard output. What's in a row's
-  cells is only tested.
-- **The exit code,** for a valid command line, is 2 exactly when the logbook, the factors, listing the
-  folder or writing failed. Otherwise it's 0 if every row is ok and no file is refused, and 1 if not.
+### Proved of a day
+**Matching a file to its landing, and to that landing's logbook rows, isn't fully proved.** The rules below
+take it as done. So it's only tested that an unfinished session counts as one of its landing's files, and
+that a landing with no logbook row isn't given another's.
 
-The proofs assume that Stet's libraries keep their claims. They don't say that the program never panics
-or runs out of memory.
+- **The logbook** is split by landing, into the same estimates that each would get alone. Its rows are
+  accepted exactly when they're all valid.
+- **The sessions.** Every entry in the folder whose name doesn't begin with a dot is one file. Its
+  weighings are taken and reconciled as for one landing, with the given tare.
+- **Nothing is overlooked.** Every landing that the logbook names, or that a file belongs to, has exactly
+  one row, and no other has any. Every file is on one row or is listed once as refused, and never both.
+- **Refusals.** A file is refused exactly when the library won't open it, its landing has another file, or
+  its session or its totals are refused. That the report gives the right reason is only tested.
+- **A row** is made from its own landing's file and estimates. Its result, totals, weight in doubt and
+  worst species are as [A day's landings](#a-days-landings) says. It's ok exactly when the landing has a
+  logbook row and one file, which isn't refused and has nothing flagged, unassigned or not weighed again.
+- **The order** of the rows and of the refused files is as that section says.
+- **The report** has one row for each landing and each refused file. Nothing else is printed on standard
+  output.
+- **The exit code,** for a valid command line, is 2 exactly when reading the logbook or the factors, listing
+  the folder or writing failed. Otherwise it's 0 if every row is ok and no file is refused, and 1 if not.
 
-Checked at run time, on each weighing as it arrives from Rust: the library rejects it exactly when it's
-unstable or the scale showed less than zero. If it ever got that wrong, the program would stop with code 101
-and no report. The proofs about the session rely on this check. test/wrong_verdict.sh builds the program
-with a library that misjudges weighings, and sees it stop.
+### Checked on every weighing
+As each weighing arrives, the program checks that the Rust library rejected it exactly if it's unstable or
+the scale showed less than zero. If the library ever got that wrong, the program would stop with code 101
+and no report. The proofs about weighings rely on this check. test/wrong_verdict.sh builds the program with
+a library that misjudges weighings, and sees it stop.
 
-Only tested:
-- All of the Rust code, which includes reading the scale's lines, and refusing an unfinished session or
-  another landing's, or an entry that isn't a plain file. It's also only tested that it's given the file
-  after `--scale`, or the folder after `--day`.
+### Only tested
+- All of the Rust code. It reads and numbers the scale's lines, and refuses an unfinished session, another
+  landing's, or an entry that isn't a plain file. It's also only tested that it's given the file after
+  `--scale`, or the folder after `--day`.
 - Splitting a CSV file into rows and cells, trimming them and finding its columns, `landing` included,
   and that a valid file is accepted.
-- Reading the command line, and the exit code for a wrong one.
-- That `unicode.format_table` gives one line for each row, with its cells. It has no claims.
-- The rest of the report's text: the first line, the headings, the cells of an unassigned or rejected
-  weighing's row, the cells of a day's tables, the summaries, and that the report grows only in step with
-  its inputs.
+- Reading the command line, including the tolerance and the tare, and the exit code for a wrong one.
+- Turning a table's rows into lines of text.
+- The cells of every table but the species table. That includes the mark `not weighed again`, and all
+  the figures and results that a day's report prints.
+- The report's first line, headings and summary, and that it grows only in step with its inputs.
 
 test/model.py compares whole reports with an independent model, on up to 100,000 weighings.
 test/day_model.py does that for days of up to 2,000 landings with 200 weighings each, and checks their
