@@ -389,6 +389,59 @@ test "a weighing that's lighter than its box is rejected, and takes nothing off 
   )
 }
 
+test "fish that's lighter than the tare doesn't pass" with scenarios {
+  stdout = """
+    Landing L-1, tolerance 10%, tare 40.000 kg
+
+    Species  Weighings  Logbook kg  Landed kg  Gap kg  Allowed kg  Result
+    COD              1     100.000    100.000   0.000      10.000  ok
+
+    Rejected weighings
+    Line  Species  Form   Product kg  Reason
+       3  BFT      whole      -2.000  negative, not weighed again
+       4  BFT      whole      -5.000  negative, not weighed again
+       5  BFT      whole      -1.000  negative, not weighed again
+
+    0 of 1 species flagged, 0 weighings unassigned, 3 rejected, 3 not weighed again.
+
+    """
+  expect_outcome(
+    "landing,species,live_kg\nL-1,COD,100\n",
+    "unboxed_tuna.txt",
+    CommandResult { exit_code: 1, stdout },
+    options: "--tare 40",
+  )
+}
+
+test "a weighing that's no heavier than the tare is only settled if it's unstable" with scenarios {
+  stdout = """
+    Landing L-1, tolerance 10%, tare 2.500 kg
+
+    Species  Weighings  Logbook kg  Landed kg  Gap kg  Allowed kg  Result
+    COD              1      25.000     25.000   0.000       2.500  INCOMPLETE
+    HAD              1      25.000     25.000   0.000       2.500  ok
+    POK              1      25.000     25.000   0.000       2.500  ok
+
+    Rejected weighings
+    Line  Species  Form   Product kg  Reason
+       2  COD      whole      -0.001  negative, not weighed again
+       4  HAD      whole      -1.300  unstable and negative
+       7  POK      whole      -2.500  negative
+       8  POK      whole      -2.850  unstable and negative
+       9  LIN      whole       0.000  unstable, not weighed again
+      10  LBE      whole      -2.499  unstable and negative, not weighed again
+
+    0 of 3 species flagged, 0 weighings unassigned, 6 rejected, 3 not weighed again.
+
+    """
+  expect_outcome(
+    "landing,species,live_kg\nL-1,COD,25\nL-1,HAD,25\nL-1,POK,25\n",
+    "around_the_tare.txt",
+    CommandResult { exit_code: 1, stdout },
+    options: "--tare 2.5",
+  )
+}
+
 test "an empty box doesn't settle a full one" with scenarios {
   stdout = """
     Landing L-1, tolerance 10%, tare 3.000 kg
@@ -549,6 +602,27 @@ test "the tare applies to every landing of a day, and to its weight in doubt" wi
 
     """
   expect_day("--day testdata/days/boxes --tare 2.5", logbook_text, CommandResult {
+    exit_code: 1,
+    stdout,
+  })
+}
+
+test "all that the scale showed is in doubt if it's no more than the tare" with scenarios {
+  logbook_text = "landing,species,live_kg\nL-1,COD,100\nL-2,COD,150\nL-3,COD,100\nL-4,COD,100\n"
+  stdout = """
+    Day's landings, tolerance 10%, tare 40.000 kg
+
+    Landing  File   Logbook kg  Landed kg  In doubt kg  Worst species  Gap kg  Result
+    L-1      a.txt     100.000    100.000      112.000  -                   -  INCOMPLETE
+    L-2      b.txt     150.000    100.000       50.000  COD            50.000  FLAGGED
+    L-4      d.txt     100.000    100.000       45.000  -                   -  INCOMPLETE
+    L-5      e.txt           -     10.000       30.000  -                   -  NO LOGBOOK
+    L-3      c.txt     100.000    100.000        0.000  -                   -  ok
+
+    4 of 5 landings need attention, 0 files refused.
+
+    """
+  expect_day("--day testdata/days/light --tare 40", logbook_text, CommandResult {
     exit_code: 1,
     stdout,
   })
