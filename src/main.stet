@@ -111,13 +111,14 @@ fn run_landing(options: Options, name: Text, scale: Path) -> Bool {
       and result == not is_all_clear(reconciled, weighed)
   }
 
-  // It never passes without a verdict on every species that the scale showed any weight of.
+  // It never passes without a verdict on every species that the scale showed any weight of,
+  // however heavy the box is.
   claim if succeeds and not result {
     last reconcile.reconcile returned reconciled
       and last session.weigh_landing returned weighed
       and (every weighing in weighed.accepted { has_line(weighing.species, reconciled) })
       and every reading in weighed.rejected {
-        if reading.grams > 0 { has_line(reading.species, reconciled) }
+        if reading.grams + options.tare.units > 0 { has_line(reading.species, reconciled) }
       }
   }
 

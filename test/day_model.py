@@ -34,8 +34,8 @@ def weigh(readings, tare):
                 landed[species] += math.floor(grams * Fraction(factor) + Fraction(1, 2))
             if grams > 0:
                 weighed_later.add((species, form))
-        elif grams > 0 and (species, form) not in weighed_later:
-            uncounted[species] += grams
+        elif shown > 0 and (status == "ST" or (species, form) not in weighed_later):
+            uncounted[species] += grams if shown > tare else shown
     return landed, uncounted
 
 

@@ -24,14 +24,16 @@ def model(estimates, factors, shown, tolerance, tare):
         declared[species] = declared.get(species, 0) + grams
 
     # The lines of the rejected weighings that are still to be weighed again, by product.
-    waiting = {}
-    for line, (status, species, form, grams) in enumerate(readings, start=2):
+    waiting, unnoticed = {}, []
+    for line, (status, species, form, grams) in enumerate(shown, start=2):
         if grams > 0 and status == "US":
             waiting.setdefault((species, form), []).append(line)
-        elif grams > 0:
+        elif grams > tare:
             waiting.pop((species, form), None)
-    not_weighed_again = {line for lines in waiting.values() for line in lines}
-    incomplete = {species for species, _ in waiting}
+        elif 0 < grams < tare:
+            unnoticed.append(line)
+    not_weighed_again = {line for lines in [*waiting.values(), unnoticed] for line in lines}
+    incomplete = {shown[line - 2][1] for line in not_weighed_again}
 
     for line, (status, species, form, grams) in enumerate(readings, start=2):
         row = f"{line} {species} {form} {kilograms(grams)}"
