@@ -1,11 +1,7 @@
 # Notes
 
 ## Open questions about the spec
-- **Should a weighing that's lighter than the tare call for an officer?** The ticket for `--tare` doesn't
-  say. Its product weight is negative, so by rule 4 it's rejected and listed as `negative`, just as it would
-  be from a scale that took the box off by itself. Like any negative weighing, it needn't be weighed again.
-  So 2 kg of undeclared fish that's weighed with no box, under a tare of 3 kg, doesn't stop a landing from
-  passing, and doesn't show in a day's report.
+None.
 
 ## Rules that must always hold
 1. A weighing's product weight is what the scale showed, less the tare, once. Its live weight is that times
@@ -33,6 +29,7 @@
 13. A tare of zero gives the same report and exit code as no tare.
 14. A tare never adds to a landed weight, and never changes what the logbook declared.
 15. With the same tare, a landing has the same totals in a day's report as when it's run alone.
+16. A landing never exits with 0 while a species that the scale showed any weight of has no line.
 
 ## Other rules that a user would notice
 - Each weighing is rounded, so a line is the sum of its weighings.
@@ -55,8 +52,8 @@
 - A code or a name of any length is shown whole. If it's over 64 bytes, its row isn't lined up with the
   others. A long reason for refusing a file doesn't put its row out of line.
 - A stable weighing whose product weight is zero, such as an empty box, is accepted.
-- Weighing again goes by product weight. So an empty box needn't be weighed again, and doesn't settle an
-  earlier weighing.
+- An empty box doesn't settle an earlier weighing. If it's unstable, it has to be weighed again, since it
+  can't be told from fish with no box.
 - A line from the scale that can't be understood, or anything after CLOSE, refuses the whole session,
   since it might be a weighing. Blank lines are skipped.
 - There's no time limit on a session, and a named pipe's writer has to close it after CLOSE.

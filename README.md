@@ -33,11 +33,11 @@ Line  Species  Form    Product kg  Reason
 
 The gap is the logbook's estimate minus the landed live weight, so a negative gap is undeclared fish.
 
-A rejected weighing counts toward no total, and gives its species no line. If its product weight is above
-zero, it's marked `not weighed again`, unless a later line has an accepted weighing of the same species
-and form, whose product weight is also above zero. That one may be unassigned, and it settles any number of
-earlier ones. **The scale doesn't identify boxes,** so another box of the same product also settles it,
-however little is in that box.
+A rejected weighing counts toward no total, and gives its species no line. If the scale showed more than
+zero, it's marked `not weighed again`, unless it's unstable and a later line has an accepted weighing of the
+same species and form, whose product weight is above zero. That one may be unassigned, and it settles any
+number of earlier ones. **The scale doesn't identify boxes,** so another box of the same product also settles
+it, however little is in that box.
 
 A line that isn't flagged says `INCOMPLETE` in place of `ok` if its species has a weighing that's
 unassigned or not weighed again. Its figures leave that weighing out, and it isn't counted as flagged.
@@ -55,11 +55,12 @@ and with `--day` it applies to every landing.
 
 A weighing's *product weight* is what the scale showed, less the tare. It comes off once for each weighing,
 however many boxes were on the scale, before the factor is applied and the result is rounded. "Product kg"
-and a day's weight in doubt go by the product weight. Unless the tare is zero, the report's first line
-shows it, as in `Landing L-1, tolerance 10%, tare 2.500 kg`.
+shows the product weight. Unless the tare is zero, the report's first line shows it, as in
+`Landing L-1, tolerance 10%, tare 2.500 kg`.
 
-A weighing that's lighter than the tare has a negative product weight. So it's rejected as `negative`, and
-isn't marked as not weighed again.
+A weighing that's lighter than the tare has a negative product weight. So it's rejected as `negative`. If the
+scale showed more than zero, it may be fish with no box, and has to be weighed again. If it's stable, nothing
+settles it, since nobody at the scale knew to repeat it.
 
 ## A day's landings
 `--day FOLDER` takes the place of the landing's name and `--scale`. The logbook is taken to cover that day
@@ -91,7 +92,8 @@ applies:
 3. The message that a run for that landing alone would give for its session or its totals.
 
 Each landing that the logbook or a file names has a row, with the first result that applies. *Uncounted*
-weight is the product weight of the weighings that are unassigned or not weighed again.
+weight is the product weight of the weighings that are unassigned or not weighed again. But a rejected one
+that's no heavier than the tare counts for all that the scale showed.
 
 | Result | When | Weight in doubt |
 |-|-|-|
@@ -177,8 +179,8 @@ runs out of memory.
   for this landing, at the given tolerance. It prints that report, and nothing else, on standard output.
 - **The exit code,** for a valid command line, is 2 exactly when reading the inputs, totaling or writing
   failed. Otherwise the whole report was written, and it's 1 if anything is flagged, unassigned or not
-  weighed again, and 0 if nothing is. When it's 0, every species with a product weight above zero has a
-  line. **That leaves out a species whose weighings are all lighter than the tare.**
+  weighed again, and 0 if nothing is. When it's 0, every species that the scale showed more than zero of
+  has a line, whatever the tare.
 
 ### Proved of a day
 **Matching a file to its landing, and to that landing's logbook rows, isn't fully proved.** The rules below

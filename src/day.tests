@@ -3,7 +3,15 @@ import ./session { Reading, Weighed }
 import ./weights { Grams }
 
 fn whole_cod(name: Str, landing: Text, grams: Grams) -> SessionFile {
-  reading = Reading { line: 2, species: "COD", form: "whole", grams, is_stable: true }
+  reading = Reading {
+    line: 2,
+    species: "COD",
+    form: "whole",
+    grams,
+    shown_grams: grams,
+    is_stable: true,
+  }
+
   SessionFile {
     name: name.bytes,
     contents: :complete(landing, Weighed { accepted: [reading], rejected: [] }),

@@ -1,41 +1,61 @@
 // How much of a landing's weight an officer can't be sure of. A sum over species may not fit in an
 // Int, even though each species' own totals do.
 import ./reconcile { Reconciliation, SpeciesLine }
-import ./session { Reading }
+import ./rejections { Rejection }
 
-// The weighings that crossed the dock and are in no total.
-fn left_out(reconciliation: Reconciliation) -> List<Reading> {
+// A weight that crossed the dock and is in no total.
+data LeftOut { species: Text, grams: i128 }
+
+fn left_out(reconciliation: Reconciliation) -> List<LeftOut> {
   claim every species: Text {
     weight_of(species, result) == uncounted_for(species, reconciliation)
   }
 
-  var readings = List<Reading>()
-  for weighing in reconciliation.unassigned { readings.push(weighing) }
-  for rejection in reconciliation.rejected {
-    if not rejection.is_settled { readings.push(rejection.reading) }
+  var weights = List<LeftOut>()
+  for weighing in reconciliation.unassigned {
+    weights.push(LeftOut { species: weighing.species, grams: weighing.grams })
   }
 
-  readings
+  for rejection in reconciliation.rejected {
+    if rejection.is_settled { continue }
+
+    // What's no heavier than a box may have been weighed without one.
+    reading = rejection.reading
+    grams = if reading.grams > 0 { reading.grams } else { i128(reading.shown_grams) }
+    weights.push(LeftOut { species: reading.species, grams })
+  }
+
+  weights
 }
 
-spec fn weight_of(species: Text, readings: [Reading]) -> Int {
-  readings.sum(reading => if reading.species == species { reading.grams } else { 0 })
+spec fn weight_of(species: Text, weights: [LeftOut]) -> Int {
+  weights.sum(weight => if weight.species == species { weight.grams } else { 0 })
+}
+
+spec fn unsettled_weight(rejection: Rejection) -> Int {
+  if rejection.is_settled {
+    0
+  } else if rejection.reading.grams <= 0 {
+    rejection.reading.shown_grams
+  } else {
+    rejection.reading.grams
+  }
 }
 
 spec fn uncounted_for(species: Text, reconciliation: Reconciliation) -> Int {
   reconciliation.unassigned.sum(each => if each.species == species { each.grams } else { 0 })
     + reconciliation.rejected.sum(each => {
-      if each.reading.species == species and not each.is_settled { each.reading.grams } else { 0 }
+      if each.reading.species == species { unsettled_weight(each) } else { 0 }
     })
 }
 
-// The product weight of the weighings that are unassigned or not weighed again.
+// The weight of the weighings that are unassigned or not weighed again.
 pub fn uncounted(reconciliation: Reconciliation) -> i128 {
   claim result
     == reconciliation.unassigned.sum(weighing => weighing.grams)
-      + reconciliation.rejected.sum(each => if each.is_settled { 0 } else { each.reading.grams })
+      + reconciliation.rejected.sum(rejection => unsettled_weight(rejection))
 
-  left_out(reconciliation).sum(reading => reading.grams)
+  left_out(reconciliation).sum(weight => weight.grams)
 }
 
 // Adds up each species' weight in doubt. One that has no line just has its uncounted weight.
@@ -59,14 +79,14 @@ fn uncounted_by_species(reconciliation: Reconciliation) -> Map<Text, i128> {
     (result.get(species) else 0) == uncounted_for(species, reconciliation)
   }
 
-  readings = left_out(reconciliation)
+  weights = left_out(reconciliation)
   var totals = Map<Text, i128>()
-  for at, reading in readings {
+  for at, weight in weights {
     invariant every species: Text {
-      (totals.get(species) else 0) == weight_of(species, readings[..at])
+      (totals.get(species) else 0) == weight_of(species, weights[..at])
     }
 
-    totals.get_or_insert(reading.species, 0) += reading.grams
+    totals.get_or_insert(weight.species, 0) += weight.grams
   }
 
   totals

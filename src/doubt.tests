@@ -1,6 +1,5 @@
 import ./reconcile { Totals }
-import ./rejections { Rejection }
-import ./session { Weighing }
+import ./session { Reading, Weighing }
 import ./weights { Grams }
 
 fn flagged(species: Text, estimated: Grams, landed: Grams) -> SpeciesLine {
@@ -13,11 +12,11 @@ fn within_tolerance(species: Text, estimated: Grams, landed: Grams) -> SpeciesLi
 }
 
 fn headed(species: Text, grams: Grams) -> Weighing {
-  Reading { line: 2, species, form: "headed", grams, is_stable: true }
+  Reading { line: 2, species, form: "headed", grams, shown_grams: grams, is_stable: true }
 }
 
 fn unstable(species: Text, grams: Int, is_settled: Bool) -> Rejection {
-  reading = Reading { line: 3, species, form: "whole", grams, is_stable: false }
+  reading = Reading { line: 3, species, form: "whole", grams, shown_grams: grams, is_stable: false }
   Rejection { reading, is_settled }
 }
 
@@ -34,6 +33,13 @@ test "what's unassigned or not weighed again is in doubt, whether or not its spe
 
   expect uncounted(reconciliation) == 321
   expect by_species(reconciliation) == 321
+}
+
+test "a weighing that's no heavier than its box is in doubt by all that the scale showed" {
+  (grams, in_doubt) = each((1, 1), (0, 40), (-39, 1))
+  reading = Reading { ..unstable("BFT", grams + 40, false).reading, grams }
+  rejected = [Rejection { reading, is_settled: false }]
+  expect by_species(Reconciliation { lines: [], unassigned: [], rejected }) == in_doubt
 }
 
 test "only the larger of a positive gap and its own species' uncounted weight counts" {

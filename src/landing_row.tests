@@ -5,7 +5,7 @@ import ./weights { Grams }
 fn cod(live: Grams) -> Estimate { Estimate { species: "COD", live } }
 
 fn weighing(form: Text, grams: Grams) -> Weighing {
-  Reading { line: 2, species: "COD", form, grams, is_stable: true }
+  Reading { line: 2, species: "COD", form, grams, shown_grams: grams, is_stable: true }
 }
 
 fn complete(accepted: List<Weighing>) -> Contents {

@@ -369,22 +369,22 @@ test "a weighing that's lighter than its box is rejected, and takes nothing off 
     Landing L-1, tolerance 10%, tare 3.000 kg
 
     Species  Weighings  Logbook kg  Landed kg  Gap kg  Allowed kg  Result
-    COD              1     100.000    100.000   0.000      10.000  ok
+    COD              1     100.000    100.000   0.000      10.000  INCOMPLETE
 
     Rejected weighings
     Line  Species  Form    Product kg  Reason
-       3  COD      whole       -0.001  negative
-       4  HAD      whole        0.000  unstable
-       5  HAD      whole       -2.500  unstable and negative
+       3  COD      whole       -0.001  negative, not weighed again
+       4  HAD      whole        0.000  unstable, not weighed again
+       5  HAD      whole       -2.500  unstable and negative, not weighed again
        6  POK      gutted      -3.000  negative
 
-    0 of 1 species flagged, 0 weighings unassigned, 4 rejected.
+    0 of 1 species flagged, 0 weighings unassigned, 4 rejected, 3 not weighed again.
 
     """
   expect_outcome(
     "species,live_kg\nCOD,100\n",
     "light_boxes.txt",
-    CommandResult { exit_code: 0, stdout },
+    CommandResult { exit_code: 1, stdout },
     options: "--tare 3",
   )
 }
@@ -452,9 +452,9 @@ test "an empty box doesn't settle a full one" with scenarios {
     Rejected weighings
     Line  Species  Form   Product kg  Reason
        2  COD      whole      25.000  unstable, not weighed again
-       4  COD      whole      -1.000  negative
+       4  COD      whole      -1.000  negative, not weighed again
 
-    0 of 1 species flagged, 0 weighings unassigned, 2 rejected, 1 not weighed again.
+    0 of 1 species flagged, 0 weighings unassigned, 2 rejected, 2 not weighed again.
 
     """
   expect_outcome(

@@ -3,7 +3,7 @@ fn published() -> Factors {
 }
 
 fn weighing(species: Text, form: Text, grams: Grams) -> Weighing {
-  Reading { line: 2, species, form, grams, is_stable: true }
+  Reading { line: 2, species, form, grams, shown_grams: grams, is_stable: true }
 }
 
 fn line(
@@ -68,7 +68,15 @@ test "a total that's too large is refused" {
 }
 
 test "a rejected weighing is in no total and gets no line, and an unassigned one can settle it" {
-  tuna = Reading { line: 1, species: "BFT", form: "whole", grams: 300, is_stable: false }
+  tuna = Reading {
+    line: 1,
+    species: "BFT",
+    form: "whole",
+    grams: 300,
+    shown_grams: 300,
+    is_stable: false,
+  }
+
   ling = Reading { ..tuna, species: "LIN", form: "gutted" }
   again = weighing("LIN", "gutted", 20)
   expect reconcile([], [again], [tuna, ling], published(), 10) == Reconciliation {
@@ -84,7 +92,15 @@ test "a rejected weighing is in no total and gets no line, and an unassigned one
 test "only its own unassigned or unsettled weighings make a line incomplete" {
   estimates = ["COD", "HAD", "POK"].map(species => Estimate { species, live: 5 })
   weighings = [weighing("COD", "filleted", 0), weighing("POK", "whole", 5)]
-  haddock = Reading { line: 1, species: "HAD", form: "whole", grams: 9, is_stable: false }
+  haddock = Reading {
+    line: 1,
+    species: "HAD",
+    form: "whole",
+    grams: 9,
+    shown_grams: 9,
+    is_stable: false,
+  }
+
   rejected = [haddock, Reading { ..haddock, species: "POK" }]
   expect reconcile(estimates, weighings, rejected, published(), 100).lines == [
     SpeciesLine { ..line("COD", 5, 0, 0, true), is_incomplete: true },

@@ -4,15 +4,16 @@ import ./session { Reading, Weighing }
 // One that isn't settled is "not weighed again": its fish crossed the dock, and is in no total.
 pub data Rejection { reading: Reading, is_settled: Bool }
 
-// A rejected weighing leaves nothing to weigh if it showed no weight, or if a later line has an
-// accepted weight for the same product.
+// A rejected weighing leaves nothing to weigh if the scale showed no weight, or if it's unstable
+// and a later line has an accepted weight for the same product. Nobody knew to repeat a stable one.
 pub spec fn is_settled(rejected: Reading, accepted: [Weighing]) -> Bool {
-  rejected.grams <= 0 or any weighing in accepted {
-    weighing.line > rejected.line
-      and weighing.species == rejected.species
-      and weighing.form == rejected.form
-      and weighing.grams > 0
-  }
+  rejected.shown_grams <= 0
+    or (not rejected.is_stable and any weighing in accepted {
+      weighing.line > rejected.line
+        and weighing.species == rejected.species
+        and weighing.form == rejected.form
+        and weighing.grams > 0
+    })
 }
 
 // Each rejected weighing is there once, in order, and is marked by that rule.
@@ -29,8 +30,10 @@ pub fn mark(rejected: [Reading], accepted: [Weighing]) -> List<Rejection> {
   last_lines = last_line_by_product(accepted)
   rejected.map(reading => Rejection {
     reading,
-    is_settled: reading.grams <= 0
-      or (last_lines.get((reading.species, reading.form)) is some(last) and last > reading.line),
+    is_settled: reading.shown_grams <= 0
+      or (not reading.is_stable
+        and last_lines.get((reading.species, reading.form)) is some(last)
+        and last > reading.line),
   })
 }
 

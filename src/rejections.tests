@@ -1,9 +1,9 @@
 fn unstable(line: Int, grams: Int = 1) -> Reading {
-  Reading { line, species: "COD", form: "gutted", grams, is_stable: false }
+  Reading { line, species: "COD", form: "gutted", grams, shown_grams: grams, is_stable: false }
 }
 
 fn stable(line: Int, species: Text = "COD", form: Text = "gutted", grams: Int = 1) -> Weighing {
-  Weighing(Reading { line, species, form, grams, is_stable: true })
+  Weighing(Reading { line, species, form, grams, shown_grams: grams, is_stable: true })
 }
 
 fn settled(rejected: [Reading], accepted: [Weighing]) -> List<Bool> {
@@ -26,4 +26,11 @@ test "a weight of zero doesn't undo the weighing before it" {
 
 test "only a weight of more than zero has to be weighed again" {
   expect settled([unstable(2, -1), unstable(3, 0), unstable(4, 1)], []) == [true, true, false]
+}
+
+test "one that's no heavier than its box is settled like any other, unless it's stable" {
+  light = Reading { ..unstable(2), grams: each(-39, 0) }
+  expect settled([light], []) == [false]
+  expect settled([light], [stable(3)]) == [true]
+  expect settled([Reading { ..light, grams: -39, is_stable: true }], [stable(3)]) == [false]
 }

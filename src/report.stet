@@ -138,19 +138,23 @@ fn rejected_table(rejected: [Rejection]) -> Text {
   )
 }
 
-fn rejection_reason(rejection: Rejection) -> Str {
-  claim (result == "unstable, not weighed again") == not rejection.is_settled
+fn rejection_reason(rejection: Rejection) -> Text {
+  claim if rejection.is_settled {
+    result is "unstable" | "negative" | "unstable and negative"
+  } else {
+    result.ends_with(", not weighed again")
+  }
 
   reading = rejection.reading
-  if not rejection.is_settled {
-    "unstable, not weighed again"
-  } else if reading.is_stable {
+  fault = if reading.is_stable {
     "negative"
   } else if reading.grams < 0 {
     "unstable and negative"
   } else {
     "unstable"
   }
+
+  if rejection.is_settled { fault } else { "{fault}, not weighed again" }
 }
 
 fn readings_table(title: Str, take rows: List<List<Text>>) -> Text {

@@ -10,7 +10,7 @@ expect settings_text(10, 0.001) == "tolerance 10%, tare 0.001 kg"
 expect settings_text(7.5, 1200) == "tolerance 7.5%, tare 1200.000 kg"
 
 fn reading(line: Int, grams: Int, is_stable: Bool) -> Reading {
-  Reading { line, species: "LIN", form: "gutted", grams, is_stable }
+  Reading { line, species: "LIN", form: "gutted", grams, shown_grams: grams, is_stable }
 }
 
 fn settled(rejected: Reading) -> Rejection { Rejection { reading: rejected, is_settled: true } }

@@ -11,8 +11,15 @@ import ./weights { Tare }
 // The scale may show any Int, so what's left once the box is taken off may be too low for one.
 pub type ProductGrams = i128 where it <= Int.max_value()
 
-// A weighing as the rest of the program sees it, with standard codes and its product weight.
-pub data Reading { line: Int, species: Text, form: Text, grams: ProductGrams, is_stable: Bool }
+// A weighing as the rest of the program sees it, with standard codes.
+pub data Reading {
+  line: Int,
+  species: Text,
+  form: Text,
+  grams: ProductGrams,
+  shown_grams: Int,  // what the scale showed, before the tare came off
+  is_stable: Bool,
+}
 
 // Only these can be added to a total.
 pub type Weighing = Reading where it.is_stable and it.grams >= 0
@@ -53,6 +60,7 @@ pub spec fn are_kept_as(given: [ScaleReading], kept: [Reading], tare: Tare) -> B
       and kept[i].species == codes.species(given[i].species)
       and kept[i].form == codes.form(given[i].form)
       and kept[i].grams == given[i].grams - tare.units
+      and kept[i].shown_grams == given[i].grams
       and kept[i].is_stable == given[i].is_stable
   }
 }
@@ -78,6 +86,11 @@ pub fn weigh_landing(output: grants.Readable, landing: Str, tare: Tare) -> Weigh
   claim before take_weighings(_, used) { used == tare }
   claim never uses Scale.next except [take_weighings]
   claim if succeeds { last take_weighings returned taken and result == taken }
+
+  // A rejected weighing's two weights differ by just the tare.
+  claim if succeeds {
+    every reading in result.rejected { reading.shown_grams == reading.grams + tare.units }
+  }
 
   var session = match Session.open(output, landing) {
     :ok(opened) => opened
@@ -171,6 +184,7 @@ fn without_box(shown: ScaleReading, tare: Tare) -> Reading {
     species: codes.species(shown.species),
     form: codes.form(shown.form),
     grams: i128(shown.grams) - tare.units,
+    shown_grams: shown.grams,
     is_stable: shown.is_stable,
   }
 }

@@ -7,13 +7,34 @@ fn weigh_mixed(landing: Str = "L-1", tare: Tare = 0) -> Weighed {
 test "unstable and negative weighings are rejected, and the session goes on" {
   weighed = weigh_mixed()
   expect weighed.accepted == [
-    Reading { line: 2, species: "COD", form: "gutted", grams: 1000, is_stable: true },
-    Reading { line: 5, species: "HAD", form: "whole", grams: 0, is_stable: true },
+    Reading {
+      line: 2,
+      species: "COD",
+      form: "gutted",
+      grams: 1000,
+      shown_grams: 1000,
+      is_stable: true,
+    },
+    Reading { line: 5, species: "HAD", form: "whole", grams: 0, shown_grams: 0, is_stable: true },
   ]
   expect weighed.rejected == [
-    Reading { line: 3, species: "COD", form: "gutted", grams: 990, is_stable: false },
-    Reading { line: 6, species: "HAD", form: "whole", grams: -1, is_stable: true },
-    Reading { line: 7, species: "POK", form: "headed", grams: -5, is_stable: false },
+    Reading {
+      line: 3,
+      species: "COD",
+      form: "gutted",
+      grams: 990,
+      shown_grams: 990,
+      is_stable: false,
+    },
+    Reading { line: 6, species: "HAD", form: "whole", grams: -1, shown_grams: -1, is_stable: true },
+    Reading {
+      line: 7,
+      species: "POK",
+      form: "headed",
+      grams: -5,
+      shown_grams: -5,
+      is_stable: false,
+    },
   ]
 }
 
@@ -43,7 +64,15 @@ test "two boxes that weigh the same are both kept" {
   Scale.next.answer_next(:ok(:accepted(shown)))
   Scale.next.answer_next(:ok(:closed))
 
-  box = Reading { line: 2, species: "COD", form: "gutted", grams: 25_000, is_stable: true }
+  box = Reading {
+    line: 2,
+    species: "COD",
+    form: "gutted",
+    grams: 25_000,
+    shown_grams: 25_000,
+    is_stable: true,
+  }
+
   expect weigh_mixed() == Weighed { accepted: [box, box], rejected: [] }
 }
 
