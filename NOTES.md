@@ -1,7 +1,10 @@
 # Notes
 
 ## Open questions about the spec
-None.
+- **Should a named pipe be refused as the logbook or the factors?** One has always worked there, and still
+  does. But two runs that are both given it as a CSV file aren't kept apart, so one may get only some of the
+  rows. That's the one known exception to rule 17. Stet won't give a reader an exclusive lock, and letting
+  the Rust library take one would stop CSV files in /dev/stdin or /dev/shm from being read.
 
 ## Rules that must always hold
 1. A weighing's product weight is what the scale showed, less the tare, once. Its live weight is that times
@@ -30,6 +33,7 @@ None.
 14. A tare never adds to a landed weight, and never changes what the logbook declared.
 15. With the same tare, a landing has the same totals in a day's report as when it's run alone.
 16. A landing never exits with 0 while a species that the scale showed any weight of has no line.
+17. Another run of this program never changes the figures in a run's report.
 
 ## Other rules that a user would notice
 - Each weighing is rounded, so a line is the sum of its weighings.
@@ -57,6 +61,9 @@ None.
 - A line from the scale that can't be understood, or anything after CLOSE, refuses the whole session,
   since it might be a weighing. Blank lines are skipped.
 - There's no time limit on a session, and a named pipe's writer has to close it after CLOSE.
+- A named pipe goes to the first run that asks for it, even if the scale then opens another landing's
+  session, which that run refuses. A later run waits a quarter of a second for it, and no longer.
+- A run is also refused if its logbook or its factors are a pipe that another run is taking a session from.
 - The name after `--scale` or `--day` has to be UTF-8, and can't be a shell's `<(…)`.
 - The name of a file in a day's folder needn't be UTF-8. Its other bytes are shown as U+FFFD, and it has to
   be renamed before its landing can be run alone.

@@ -5,7 +5,8 @@ weight, totals each species, and flags those whose estimate is out by more than 
 also rank a whole day's landings for inspection.
 
 ## Running it
-Building needs Stet, cargo and a C compiler, on Linux or a Mac. Keep the folder main.foreign beside the program.
+Building needs Stet, cargo 1.89 or later and a C compiler, on Linux or a Mac. Keep the folder main.foreign
+beside the program.
 
     stet build
     tmp/main L-0042 --logbook example/logbook.csv --factors example/factors.csv \
@@ -137,6 +138,12 @@ bytes of the landing's name, and refused files by the bytes of theirs.
       US COD gutted 398100 g
       CLOSE
 
+Only one run at a time can read a session's named pipe. Any other takes nothing from it, and exits with 2
+and `already being read`. A run that has ended, even by being killed, blocks nobody, and any number of runs
+can read a plain file at once. **Another program that reads the pipe isn't noticed,** and the weighings that
+it takes are lost. Nor are two runs that read a CSV file from one pipe. A system that can't lock a named pipe
+refuses it after `--scale`, and only Linux has been tried.
+
 Other columns in either CSV file are ignored, so **don't write a comma in a number.** Under the headings
 `species,live_kg,note`, the row `COD,1,500` is read as 1 kg, with the note "500".
 
@@ -214,6 +221,8 @@ a library that misjudges weighings, and sees it stop.
 - All of the Rust code. It reads and numbers the scale's lines, and refuses an unfinished session, another
   landing's, or an entry that isn't a plain file. It's also only tested that it's given the file after
   `--scale`, or the folder after `--day`.
+- That no other run takes anything from a session's pipe. test/shared_pipe.py starts them all through a
+  session.
 - Splitting a CSV file into rows and cells, trimming them and finding its columns, `landing` included,
   and that a valid file is accepted.
 - Reading the command line, including the tolerance and the tare, and the exit code for a wrong one.

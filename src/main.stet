@@ -38,8 +38,37 @@ Options is cli.Cli {
 
 type Failure { message: Text }
 
+// Reads a whole file, unless it's a pipe that another run is taking a session from.
+fn read_text(path: Path) -> Text {
+  claim before io.open(opened) { opened == path }
+  claim if succeeds {
+    last io.File.read_all returned bytes and result.bytes == bytes
+  }
+
+  claim if fails {
+    io.open failed _
+      or io.File.stat failed _
+      or io.File.lock failed _
+      or io.File.read_all failed _
+      or (last io.File.read_all returned bytes and bytes.utf8() is none)
+  }
+
+  file = io.open(path)
+
+  // This meets the lock in scale.rs. A file that Stet opens only to read can't have an exclusive
+  // one. Where pipes can't be locked at all, no run takes a session from one.
+  if file.stat().kind == :pipe {
+    file.lock(0s, shared: true) catch e {
+      if e.reason is :busy { fail Failure { message: "{path}: it's already being read" } }
+      if e.reason is not :unsupported { fail e }
+    }
+  }
+
+  file.read_all().into_text() else fail file.error(:not_utf8)
+}
+
 fn read_sheet<T: Owned>(file: cli.File, parse: fn(Str) -> T fails sheet.Invalid) -> T {
-  text = io.read_text(file.path()) catch e { fail Failure { message: "{e.unquoted()}" } }
+  text = read_text(file.path()) catch io.Error(e) { fail Failure { message: "{e.unquoted()}" } }
   parse(text) catch e { fail Failure { message: "{file.text()}: {e.message}" } }
 }
 
@@ -58,7 +87,7 @@ spec fn has_line(species: Text, reconciliation: Reconciliation) -> Bool {
 }
 
 spec fn was_read_from(file: cli.File, text: Str) -> Bool {
-  last io.read_text(path, _) returned contents and path == file.path() and contents == text
+  last read_text(path) returned contents and path == file.path() and contents == text
 }
 
 // Prints the report, and returns whether the landing needs attention.
@@ -124,7 +153,7 @@ fn run_landing(options: Options, name: Text, scale: Path) -> Bool {
 
   // It gives up exactly when one of its steps fails.
   claim fails
-    == (io.read_text failed _
+    == (read_text failed _
       or logbook.parse failed _
       or factors.parse failed _
       or session.weigh_landing failed _
@@ -196,7 +225,7 @@ fn run_day(options: Options, folder: Path) -> Bool {
 
   // No session stops the day.
   claim fails
-    == (io.read_text failed _
+    == (read_text failed _
       or logbook.parse_day failed _
       or factors.parse failed _
       or io.list_names failed _

@@ -13,7 +13,8 @@ pub foreign type Session
 
 // A session lasts as long as the unloading does, so no call has a time limit.
 pub port Scale {
-  // Fails unless `output` begins the session for this landing.
+  // Fails unless `output` begins the session for this landing. If it's a named pipe, this also
+  // fails, and takes nothing from it, while another run is reading it.
   Session.open(output: grants.Readable, landing: Str) within forever
     -> ok(Session) | failed(ScaleError)
 

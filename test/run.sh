@@ -50,6 +50,25 @@ expect_exit 0 live
 wait
 diff expected out
 
+# A scale that was waiting for a run may be done as soon as the pipe is open, even with no session.
+timeout 30 sh -c "cat session > live" &
+sleep 1
+expect_exit 0 live
+wait
+diff expected out
+
+timeout 30 sh -c ": > live" &
+expect_exit 2 live
+wait
+expect_text err 'the scale opened no session'
+
+# The CSV files may come from pipes too.
+timeout 30 sh -c "cat factors.csv > live" &
+cat logbook.csv |
+  "$PROGRAM" L-1 --logbook /dev/stdin --factors live --scale session --tolerance 10 > out
+wait
+diff expected out
+
 expect_refused '' 'the scale opened no session'
 expect_refused 'ST COD whole 5 g\nCLOSE\n' 'line 1: expected OPEN'
 expect_refused 'OPEN L-10\nCLOSE\n' 'this session is for L-10, not L-1'

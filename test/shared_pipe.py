@@ -1,15 +1,16 @@
 #!/usr/bin/env python3
 """Checks that whatever other runs do meanwhile, a run on a named pipe gets the whole session."""
-import atexit
 import os
 import random
 import signal
 import subprocess
 import time
+from concurrent.futures import ProcessPoolExecutor
 
 PATIENCE = 30  # seconds, which only a run that's stuck should need
+TOP = os.getcwd()
+NAMES = ["live", "./live", "link", "alias"]
 started = []
-atexit.register(lambda: [run.kill() for run in started])
 
 
 def start(landing="L-1", logbook="logbook.csv", factors="factors.csv", scale="live"):
@@ -94,12 +95,22 @@ def check(seed):
     assert outcome(reader) == alone, f"seed {seed}"
 
 
-write("logbook.csv", b"landing,species,live_kg\nL-1,COD,100\nL-2,COD,100\n")
-write("factors.csv", b"species,form,factor\n")
-os.mkfifo("live")
-os.symlink("live", "link")
-os.link("live", "alias")
-NAMES = ["live", os.path.abspath("live"), "link", "alias"]
+def check_in_own_folder(seed):
+    os.mkdir(f"{TOP}/{seed}")
+    os.chdir(f"{TOP}/{seed}")
+    write("logbook.csv", b"landing,species,live_kg\nL-1,COD,100\nL-2,COD,100\n")
+    write("factors.csv", b"species,form,factor\n")
+    os.mkfifo("live")
+    os.symlink("live", "link")
+    os.link("live", "alias")
+    try:
+        check(seed)
+    finally:
+        for run in started:
+            run.kill()
 
-for seed in range(40):
-    check(seed)
+
+# These run side by side, since one pipe's run mustn't keep another's out.
+if __name__ == "__main__":
+    with ProcessPoolExecutor(8) as pool:
+        list(pool.map(check_in_own_folder, range(40)))
