@@ -196,6 +196,14 @@ test "another trip's rows don't count" with scenarios {
   expect_outcome(logbook_text, "whole_cod.txt", CommandResult { exit_code: 1, stdout })
 }
 
+test "a logbook whose landings are under another heading is refused" with scenarios {
+  expect_outcome(
+    "landing_id,species,live_kg\nL-1,COD,50\nL-2,COD,50\n",
+    "whole_cod.txt",
+    refusal("logbook.csv: the first row has no column named landing, but has one named landing_id"),
+  )
+}
+
 test "a logbook that only has other trips is refused" with scenarios {
   expect_outcome(
     "landing,species,live_kg\nL-1,COD,60\nL-2,COD,40\n",
