@@ -65,3 +65,20 @@ test "a day's logbook needs a landing column, and may have no rows" {
     message: "the first row has no column named landing",
   }
 }
+
+test "another trip's row never counts under a heading with the word landing in it" (
+  before: Text,
+  capitals: [Bool; 7],
+  after: Text,
+) {
+  var heading = before
+  for at, letter in "landing".bytes {
+    heading.push_char(Char(if capitals[at] { letter - 32 } else { letter }))
+  }
+
+  cell = "\"{(heading + after).replace("\"", "\"\"")}\""
+
+  text = "species,{cell},live_kg\nCOD,L-1,1\nCOD,L-2,2\n"
+  estimates = parse(text, "L-1") catch _ { return }
+  expect estimates == [Estimate { species: "COD", live: 1000 }]
+}
