@@ -123,8 +123,9 @@ bytes of the landing's name, and refused files by the bytes of theirs.
   same species are added up. If it also has a `landing` column, only the rows that name this landing
   count, matched exactly apart from surrounding spaces. It's then refused if any row has an empty landing
   or is otherwise invalid, whichever landing it's for, or if no row is for this landing. To declare
-  nothing, write a row of 0 kg. Without that column, all rows count. With `--day`, each landing gets its
-  own rows, and one that has none is NO LOGBOOK.
+  nothing, write a row of 0 kg. Without that column, all rows count, but the logbook is refused if a
+  heading contains `landing` in any ASCII case, as `landing_id` does. **Other names, such as `trip`, aren't
+  noticed.** With `--day`, each landing gets its own rows, and one that has none is NO LOGBOOK.
 - **`--factors`** is a CSV with the columns `species`, `form` and `factor` (at least 1, with up to 6
   decimals). Any form can be listed, and `whole` needs no row. The factors in example/ are only samples.
 - **`--tolerance`** is a percentage of the landed weight, such as `10` or `7.5`.
@@ -157,8 +158,9 @@ runs out of memory.
 
 ### Proved of one landing
 - **The logbook.** Each row for this landing counts once, with exactly the weight written. If a `landing`
-  column is found, no other landing's row counts. The rows are accepted exactly when they're all valid
-  and, if there's such a column, at least one is for this landing.
+  column is found, no other landing's row counts. If not, it's refused if any heading that's found contains
+  `landing`. Otherwise the rows are accepted exactly when they're all valid and, if there's such a column, at
+  least one is for this landing.
 - **Factors.** Each row gives its species and form exactly the factor written. Only whole fish get a factor
   that no row gives.
 - **Codes.** Two species or forms match exactly when they differ only in ASCII case or surrounding spaces.

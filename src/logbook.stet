@@ -46,10 +46,10 @@ pub proof fn another_landings_row_changes_nothing(
 
 // Returns this landing's estimates. Every row has to be valid, whichever landing it's for.
 pub fn parse(text: Str, landing: Str) -> List<Estimate> {
-  claim before sheet.has_column(source, column) { source == text and column == "landing" }
+  claim before has_landing_column(source) { source == text }
   claim before sheet.rows(source, columns) {
     source == text
-      and last sheet.has_column returned names_landings
+      and last has_landing_column returned names_landings
       and if names_landings {
         columns == ["species", "live_kg", "landing"]
       } else {
@@ -71,7 +71,7 @@ pub fn parse(text: Str, landing: Str) -> List<Estimate> {
         and (columns.size == 2 or rows_for(landing, rows).size > 0))
   }
 
-  names_landings = sheet.has_column(text, "landing")
+  names_landings = has_landing_column(text)
   var columns: List<Str> = ["species", "live_kg"]
   if names_landings { columns.push("landing") }
 
@@ -88,6 +88,31 @@ pub fn parse(text: Str, landing: Str) -> List<Estimate> {
   }
 
   estimates
+}
+
+// Without the column, every row counts. So this fails if the landings seem to be under another
+// name.
+fn has_landing_column(text: Str) -> Bool {
+  claim before sheet.headings(source) { source == text }
+  claim after sheet.headings(_) returned headings {
+    if headings.any(heading => heading.lower_ascii() == "landing") {
+      succeeds and result
+    } else if headings.any(heading => heading.lower_ascii().contains("landing")) {
+      fails
+    } else {
+      succeeds and not result
+    }
+  }
+
+  claim sheet.headings.calls.size == 1
+
+  headings = sheet.headings(text)
+  if headings.any(heading => heading.lower_ascii() == "landing") { return true }
+  other =
+    headings.first_where(heading => heading.lower_ascii().contains("landing")) else return false
+  fail sheet.Invalid {
+    message: "the first row has no column named landing, but has one named {other}",
+  }
 }
 
 // Returns the estimates of each landing that a row names.

@@ -66,6 +66,32 @@ test "a day's logbook needs a landing column, and may have no rows" {
   }
 }
 
+test "the landing column, which may be left out, is found like any other" {
+  expect has_landing_column(
+    each("landing", "a,LANDING\n", "\u{feff}landing,a\r\n1,2\r\n", "a,\" landing\u{a0}\"\n")
+  )
+  expect not has_landing_column(each("", "a,trip\n", "a\nlanding\n"))
+  expect parse("landing,species,live_kg,Landing\n", "L-1") fails sheet.Invalid {
+    message: "line 1: two columns have the same name",
+  }
+}
+
+test "the first heading that mentions a landing is given as it's written" {
+  heading = each("Landing ID", "LANDINGS", "next_landing", "landing\u{200b}")
+  text = "species, {heading} ,live_kg,landing_port\nCOD,L-1,1,Wick\n"
+  expect parse(text, "L-1") fails sheet.Invalid(error)
+    and error.message == "the first row has no column named landing, but has one named {heading}"
+  expect parse_day(text) fails sheet.Invalid {
+    message: "the first row has no column named landing",
+  }
+}
+
+test "such a heading is ignored beside a real landing column" {
+  text = "landing_port,Landing,species,live_kg\nWick,L-1,COD,1\nWick,L-2,COD,2\n"
+  expect parse(text, "L-1") == [Estimate { species: "COD", live: 1000 }]
+  expect parse_day(text).keys() == ["L-1", "L-2"]
+}
+
 test "another trip's row never counts under a heading with the word landing in it" (
   before: Text,
   capitals: [Bool; 7],

@@ -21,10 +21,10 @@ pub fn rows(text: Str, columns: [Str]) -> List<Row> {
   read_rows(text, columns) catch csv.ParseError(e) { fail invalid_csv(e) }
 }
 
-// Only reads the first row.
-pub fn has_column(text: Str, column: Str) -> Bool {
-  reader = read_headings(text) catch e { fail invalid_csv(e) }
-  reader.names.any(name => name == column)
+// The headings as they're written, apart from the spaces around them.
+pub fn headings(text: Str) -> List<Text> {
+  reader = csv.named_reader(text, ',') catch e { fail invalid_csv(e) }
+  reader.names.map(name => Text(unicode.trim(name)))
 }
 
 fn invalid_csv(error: csv.ParseError) -> Invalid {

@@ -58,10 +58,7 @@ test "a space can't hide that a column is named twice" {
   }
 }
 
-test "a column that may be left out is found like any other" {
-  expect has_column(each("b", "a,B\n", "\u{feff}b,a\r\n1,2\r\n", "a,\" b\u{a0}\"\n"), "b")
-  expect not has_column(each("", "a,bb\n", "a\nb\n"), "b")
-  expect has_column("b,a,B\n", "b") fails Invalid {
-    message: "line 1: two columns have the same name",
-  }
+test "the headings are given as they're written, without the spaces around them" {
+  expect headings(each("\u{feff}a,B\r\n1,2\r\n", "a,\" B\u{a0}\"\n")) == ["a", "B"]
+  expect headings("") == []
 }
