@@ -122,11 +122,9 @@ fn expect_outcome(
   expected: CommandResult,
   landing: Str = "L-1",
   options: Str = "",
+  factors_text: Str = "species,form,factor\nCOD,gutted,1.17\nHAD,gutted,1.17\n",
 ) {
-  files = [
-    ("logbook.csv", logbook_text.bytes),
-    ("factors.csv", "species,form,factor\nCOD,gutted,1.17\nHAD,gutted,1.17\n".bytes),
-  ]
+  files = [("logbook.csv", logbook_text.bytes), ("factors.csv", factors_text.bytes)]
   scenarios.run(main, autostart: false, files: files, () => {
     expect run_command(
       "{landing} --logbook logbook.csv --factors factors.csv --scale testdata/sessions/{session_file} --tolerance 10 {options}"
@@ -634,6 +632,20 @@ test "all that the scale showed is in doubt if it's no more than the tare" with 
     exit_code: 1,
     stdout,
   })
+}
+
+test "ditto marks don't swallow a row of the logbook or of the factors" with scenarios {
+  expect_day(
+    each("--day testdata/days/all_ok", "L-1 --scale testdata/sessions/whole_cod.txt"),
+    "landing,species,live_kg,port\nL-1,COD,100,\"\nL-2,COD,900,\"\n",
+    refusal("logbook.csv: line 2: a cell has a line break in it"),
+  )
+  expect_outcome(
+    "landing,species,live_kg\nL-1,COD,100\n",
+    "whole_cod.txt",
+    refusal("factors.csv: line 2: a cell has a line break in it"),
+    factors_text: "species,form,factor,source\nCOD,gutted,1.17,\"\nCOD,headed,1.7,\"\n",
+  )
 }
 
 test "a day's logbook may have no rows" with scenarios {
