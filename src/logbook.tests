@@ -108,3 +108,36 @@ test "another trip's row never counts under a heading with the word landing in i
   estimates = parse(text, "L-1") catch _ { return }
   expect estimates == [Estimate { species: "COD", live: 1000 }]
 }
+
+// What a person might type in a spare column, with no thought for CSV's quoting.
+table Note | typed: Str {
+  nothing  | ""
+  word     | "Wick"
+  ditto    | "\""
+  quoted   | "\"Wick\""
+  opened   | "\"Wick"
+  closed   | "Wick\""
+}
+
+table LineEnd     | typed: Str {
+  lf              | "\n"
+  crlf            | "\r\n"
+  cr              | "\r"
+  with_blank_line | "\n\n"
+  with_blank_row  | "\n,,,\n"
+}
+
+type Lines = List<(Note, LineEnd)> where it.size <= 4
+
+test "every line of an accepted logbook is its headings, a blank row or one estimate" (
+  heading: Note,
+  lines: Lines,
+) {
+  var text = "landing,species,live_kg,{heading.typed}"
+  for at, (note, end) in lines { text.add("{end.typed}L-1,COD,{at},{note.typed}") }
+
+  expected = List.filled_by(lines.size, at => Estimate { species: "COD", live: at * 1000 })
+  by_landing = parse_day(text) catch _ { return }
+  expect (by_landing.get("L-1") else []) == expected
+  if not lines.is_empty() { expect parse(text, "L-1") == expected }
+}
