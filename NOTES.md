@@ -34,6 +34,7 @@
 15. With the same tare, a landing has the same totals in a day's report as when it's run alone.
 16. A landing never exits with 0 while a species that the scale showed any weight of has no line.
 17. Another run of this program never changes the figures in a run's report.
+18. Every line of an accepted logbook is its headings, a blank row, or one estimate.
 
 ## Other rules that a user would notice
 - Each weighing is rounded, so a line is the sum of its weighings.
@@ -49,6 +50,7 @@
 - CSV columns may be in any order, and spaces around a heading or a cell are ignored. A file is refused
   if it names any column twice, even one that isn't used, or if a row has too many or too few cells.
 - A CSV row whose cells are all blank is skipped, so it doesn't count as a row with an empty landing.
+- A line break in a CSV cell is an LF or a CR. It's refused even if the row is otherwise blank.
 - A factor table is refused if it gives one product two different factors, or whole fish any factor
   but 1.
 - A number with too many decimals is refused, and never rounded, unless the extra ones are zeros.

@@ -148,6 +148,10 @@ refuses it after `--scale`, and only Linux has been tried.
 Other columns in either CSV file are ignored, so **don't write a comma in a number.** Under the headings
 `species,live_kg,note`, the row `COD,1,500` is read as 1 kg, with the note "500".
 
+**No cell or heading may have a line break in it,** even in a column that's ignored. Two ditto marks (`"`)
+count as one such cell, since CSV reads all that's between them as quoted. The file is refused, and the
+message gives the line where that row begins.
+
 ## What's proved, checked and tested
 The proofs hold for all inputs. They start from the rows found in the CSV files, the weighings that the
 scale's Rust library reports, and the options as they were read. They end with the rows of the report's
@@ -225,8 +229,8 @@ a library that misjudges weighings, and sees it stop.
   `--scale`, or the folder after `--day`.
 - That no other run takes anything from a session's pipe. test/shared_pipe.py starts them all through a
   session.
-- Splitting a CSV file into rows and cells, trimming them and finding its columns, `landing` included,
-  and that a valid file is accepted.
+- Splitting a CSV file into rows and cells, trimming them and finding its columns, `landing` included.
+  So is refusing a line break in a cell, and that a valid file is accepted.
 - Reading the command line, including the tolerance and the tare, and the exit code for a wrong one.
 - Turning a table's rows into lines of text.
 - The cells of every table but the species table. That includes the mark `not weighed again`, and all

@@ -24,6 +24,7 @@ pub fn rows(text: Str, columns: [Str]) -> List<Row> {
 // The headings as they're written, apart from the spaces around them.
 pub fn headings(text: Str) -> List<Text> {
   reader = csv.named_reader(text, ',') catch e { fail invalid_csv(e) }
+  refuse_line_breaks(reader.line, reader.names)
   reader.names.map(name => Text(unicode.trim(name)))
 }
 
@@ -31,8 +32,16 @@ fn invalid_csv(error: csv.ParseError) -> Invalid {
   invalid_line(error.line, "{error.kind.message()}")
 }
 
+// CSV allows these between quotes, so two ditto marks would swallow the rows from one to the other.
+fn refuse_line_breaks(line: Int, cells: [Text]) {
+  if cells.any(cell => cell.has('\n') or cell.has('\r')) {
+    fail invalid_line(line, "a cell has a line break in it")
+  }
+}
+
 fn read_headings(text: Str) -> csv.Reader {
   var reader = csv.named_reader(text, ',')
+  refuse_line_breaks(reader.line, reader.names)
   reader.rename_columns(name => unicode.trim(name).lower_ascii())
   reader
 }
@@ -50,6 +59,8 @@ fn read_rows(text: Str, columns: [Str]) -> List<Row> {
 
   var found = List<Row>()
   while reader.next() {
+    refuse_line_breaks(reader.line, reader.row)
+
     // A spreadsheet writes a blank row as a row of empty cells.
     if reader.row.all(cell => cell.is_blank()) { continue }
     found.push(Row {

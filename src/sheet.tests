@@ -25,13 +25,26 @@ test "a quote that isn't closed doesn't swallow the rows after it" {
   }
 }
 
+test "a line break in any cell or heading is refused, at the line where its row begins" {
+  cell = each("\"x\ny\"", "\"x\r\ny\"", "\"x\ry\"", "\"a,\"\"b\"\"\nc\"", "\"1\n\"", "\"\n\"")
+  (text, line) = each(
+    ("a,b,{cell}\n", 1),
+    ("\n\n{cell},a,b\n1,2,3\n", 3),
+    ("a,b,note\n1,2,3\n\n{cell},2,3\n", 4),
+    ("a,b,note\n1,2,{cell}", 2),
+    ("a,b,note\n,,{cell}\n", 2),
+  )
+  expect rows(text, ["a", "b"]) fails Invalid(error)
+    and error.message == "line {line}: a cell has a line break in it"
+}
+
 // With so few values, rows are often the same, or partly blank.
 table Cell | text: Str {
   blank    | ""
   zero     | "0"
   code     | "COD"
   hash     | "#"
-  awkward  | "a,\"b\"\nc"
+  awkward  | "a,\"b\" c"
 }
 
 fn quoted(cell: Cell) -> Text { "\"{cell.text.replace("\"", "\"\"")}\"" }
