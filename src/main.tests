@@ -219,6 +219,32 @@ test "a row that doesn't say which landing it's for is refused" with scenarios {
   )
 }
 
+test "blank rows and blank headings are ignored in either file" with scenarios {
+  stdout = """
+    Landing L-1, tolerance 10%
+
+    Species  Weighings  Logbook kg  Landed kg  Gap kg  Allowed kg  Result
+    COD              1     117.000    117.000   0.000      11.700  ok
+
+    0 of 1 species flagged, 0 weighings unassigned, 0 rejected.
+
+    """
+  expect_outcome(
+    ",,\nlanding_port,landing,species,live_kg, , \n   \nWick,L-1,COD,117,,\n,\nWick,L-2,COD,50,,\n",
+    "gutted_cod.txt",
+    CommandResult { exit_code: 0, stdout },
+    factors_text: " \nspecies,form,factor\nCOD,gutted,1.17\n,,,,\n",
+  )
+}
+
+test "a blank row still counts in line numbers" with scenarios {
+  expect_outcome(
+    ",,\nlanding,species,live_kg\n   \nL-1,COD,lots\n",
+    "whole_cod.txt",
+    refusal("logbook.csv: line 4: live_kg must be 0 or more, with at most 3 decimals"),
+  )
+}
+
 test "a species with an unassigned weighing is incomplete, unless it's flagged" with scenarios {
   stdout = """
     Landing L-1, tolerance 10%
