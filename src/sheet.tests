@@ -75,3 +75,36 @@ test "the headings are given as they're written, without the spaces around them"
   expect headings(each("\u{feff}a,B\r\n1,2\r\n", "a,\" B\u{a0}\"\n")) == ["a", "B"]
   expect headings("") == []
 }
+
+table Blank  | written: Str {
+  empty      | ""
+  space      | " "
+  spaces     | " \t\u{a0}"
+  zero_width | "\u{200b}"
+  in_quotes  | "\" \""
+}
+
+type Blanks = List<Blank> where it.size <= 6
+type BlankRows = List<Blanks> where it.size <= 3
+
+fn written_out(blank_rows: BlankRows) -> Text {
+  blank_rows.map(row => row.map(cell => cell.written).join(",") + "\n").join("")
+}
+
+test "blank rows and headings change nothing but the line numbers" (
+  above: BlankRows,
+  spare: Blanks,
+  gaps: List<BlankRows>,
+  below: BlankRows,
+) {
+  spare_cells = spare.map(cell => ",{cell.written}").join("")
+  var text = "{written_out(above)}a,b{spare_cells}\n", expected = List<Row>()
+  for at, gap in gaps {
+    text.add("{written_out(gap)}{at},x{spare_cells}\n")
+    expected.push(Row { line: text.count("\n"), cells: ["{at}", "x"] })
+  }
+
+  text.add(written_out(below))
+  expect headings(text).first_items(2) == ["a", "b"]
+  expect rows(text, ["a", "b"]) == expected
+}
