@@ -49,7 +49,9 @@
 - An invisible character that isn't a space is part of a code, so two lines may look like one species.
 - CSV columns may be in any order, and spaces around a heading or a cell are ignored. A file is refused
   if it names any column twice, even one that isn't used, or if a row has too many or too few cells.
-- A CSV row whose cells are all blank is skipped, so it doesn't count as a row with an empty landing.
+  Any number of headings may be blank.
+- A CSV row whose cells are all blank is skipped, wherever it is and however many cells it has. It still
+  counts in line numbers. So where a message says "the first row", it means the first that isn't blank.
 - A line break in a CSV cell is an LF or a CR. It's refused even if the row is otherwise blank.
 - A factor table is refused if it gives one product two different factors, or whole fish any factor
   but 1.

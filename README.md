@@ -230,7 +230,7 @@ a library that misjudges weighings, and sees it stop.
 - That no other run takes anything from a session's pipe. test/shared_pipe.py starts them all through a
   session.
 - Splitting a CSV file into rows and cells, trimming them and finding its columns, `landing` included.
-  So is refusing a line break in a cell, and that a valid file is accepted.
+  So are skipping blank rows, refusing a line break in a cell, and that a valid file is accepted.
 - Reading the command line, including the tolerance and the tare, and the exit code for a wrong one.
 - Turning a table's rows into lines of text.
 - The cells of every table but the species table. That includes the mark `not weighed again`, and all

@@ -1,4 +1,4 @@
-// Reads a CSV file that a person keeps, whose first row names the columns.
+// Reads a CSV file that a person keeps, whose first row that isn't blank names the columns.
 import csv
 import unicode
 
@@ -18,51 +18,16 @@ pub fn rows(text: Str, columns: [Str]) -> List<Row> {
     every row in result { row.cells.size == columns.size }
   }
 
-  read_rows(text, columns) catch csv.ParseError(e) { fail invalid_csv(e) }
-}
-
-// The headings as they're written, apart from the spaces around them.
-pub fn headings(text: Str) -> List<Text> {
-  reader = csv.named_reader(text, ',') catch e { fail invalid_csv(e) }
-  refuse_line_breaks(reader.line, reader.names)
-  reader.names.map(name => Text(unicode.trim(name)))
-}
-
-fn invalid_csv(error: csv.ParseError) -> Invalid {
-  invalid_line(error.line, "{error.kind.message()}")
-}
-
-// CSV allows these between quotes, so two ditto marks would swallow the rows from one to the other.
-fn refuse_line_breaks(line: Int, cells: [Text]) {
-  if cells.any(cell => cell.has('\n') or cell.has('\r')) {
-    fail invalid_line(line, "a cell has a line break in it")
-  }
-}
-
-fn read_headings(text: Str) -> csv.Reader {
-  var reader = csv.named_reader(text, ',')
-  refuse_line_breaks(reader.line, reader.names)
-  reader.rename_columns(name => unicode.trim(name).lower_ascii())
-  reader
-}
-
-fn read_rows(text: Str, columns: [Str]) -> List<Row> {
-  claim if succeeds {
-    every row in result { row.cells.size == columns.size }
-  }
-
-  var reader = read_headings(text)
+  var reader = csv.reader(text, ',')
+  names = read_headings(edit reader)
   positions = columns.map(column => {
-    reader.names.find_where(name => name == column)
+    names.find_where(name => name.lower_ascii() == column)
       else fail Invalid { message: "the first row has no column named {column}" }
   })
 
   var found = List<Row>()
-  while reader.next() {
-    refuse_line_breaks(reader.line, reader.row)
-
-    // A spreadsheet writes a blank row as a row of empty cells.
-    if reader.row.all(cell => cell.is_blank()) { continue }
+  while next_row(edit reader) {
+    if reader.row.size != names.size { fail invalid_csv(reader.line, :wrong_cell_count) }
     found.push(Row {
       line: reader.line,
       cells: positions.map(at => Text(unicode.trim(reader.row[at]))),
@@ -71,3 +36,34 @@ fn read_rows(text: Str, columns: [Str]) -> List<Row> {
 
   found
 }
+
+// The headings as they're written, apart from the spaces around them.
+pub fn headings(text: Str) -> List<Text> {
+  var reader = csv.reader(text, ',')
+  read_headings(edit reader)
+}
+
+fn read_headings(edit reader: csv.Reader) -> List<Text> {
+  if not next_row(edit reader) { return [] }
+  names = reader.row.map(cell => Text(unicode.trim(cell)))
+  named = names.filter(name => not name.is_blank()).map(name => name.lower_ascii())
+  if Set.of(named).size < named.size { fail invalid_csv(reader.line, :duplicate_column) }
+  names
+}
+
+// Moves on to the next row that isn't blank, or returns false if there's none.
+fn next_row(edit reader: csv.Reader) -> Bool {
+  loop {
+    has_row = reader.next() catch e { fail invalid_csv(e.line, e.kind) }
+    if not has_row { return false }
+
+    // CSV allows these between quotes, so two ditto marks would swallow the rows between them.
+    if reader.row.any(cell => cell.has('\n') or cell.has('\r')) {
+      fail invalid_line(reader.line, "a cell has a line break in it")
+    }
+
+    if reader.row.any(cell => not cell.is_blank()) { return true }
+  }
+}
+
+fn invalid_csv(line: Int, kind: csv.ErrorKind) -> Invalid { invalid_line(line, "{kind.message()}") }

@@ -13,6 +13,12 @@ test "a number with a comma in it isn't cut short" {
   expect rows("a,b\nCOD,1,500\n", ["a", "b"]) fails Invalid { .. }
 }
 
+test "a row that isn't blank needs a cell for each heading, even a blank one" {
+  expect rows(",\na,b, \n{each("1", "1,2", "1,2,,", ",,,4")}\n", ["a", "b"]) fails Invalid {
+    message: "line 3: a row has a different number of cells than the header",
+  }
+}
+
 test "a column that's named twice is refused, however it's spelled" {
   expect rows("a,b,{each("a", "A", " a")}\n1,2,3\n", ["a", "b"]) fails Invalid {
     message: "line 1: two columns have the same name",
@@ -33,6 +39,8 @@ test "a line break in any cell or heading is refused, at the line where its row 
     ("a,b,note\n1,2,3\n\n{cell},2,3\n", 4),
     ("a,b,note\n1,2,{cell}", 2),
     ("a,b,note\n,,{cell}\n", 2),
+    ("a,b,note\n1,{cell}\n", 2),
+    ("{cell}\na,b\n", 1),
   )
   expect rows(text, ["a", "b"]) fails Invalid(error)
     and error.message == "line {line}: a cell has a line break in it"
