@@ -5,6 +5,9 @@
   does. But two runs that are both given it as a CSV file aren't kept apart, so one may get only some of the
   rows. That's the one known exception to rule 17. Stet won't give a reader an exclusive lock, and letting
   the Rust library take one would stop CSV files in /dev/stdin or /dev/shm from being read.
+- **Should a stable weighing of exactly the tare call for an officer?** It's accepted as an empty box, since
+  the rule for light weighings only covers rejected ones. So with `--tare 40`, just 40 kg of undeclared whole
+  tuna with no box gets a line of 0 kg, which is `ok`.
 
 ## Rules that must always hold
 1. A weighing's product weight is what the scale showed, less the tare, once. Its live weight is that times

@@ -60,8 +60,8 @@ shows the product weight. Unless the tare is zero, the report's first line shows
 `Landing L-1, tolerance 10%, tare 2.500 kg`.
 
 A weighing that's lighter than the tare has a negative product weight. So it's rejected as `negative`. If the
-scale showed more than zero, it may be fish with no box, and has to be weighed again. If it's stable, nothing
-settles it, since nobody at the scale knew to repeat it.
+scale showed more than zero, it may be fish with no box, so it's marked `not weighed again`. A later weighing
+can settle it if it's unstable. Nothing settles a stable one, since nobody at the scale knew to repeat it.
 
 ## A day's landings
 `--day FOLDER` takes the place of the landing's name and `--scale`. The logbook is taken to cover that day
@@ -227,10 +227,11 @@ a library that misjudges weighings, and sees it stop.
 - All of the Rust code. It reads and numbers the scale's lines, and refuses an unfinished session, another
   landing's, or an entry that isn't a plain file. It's also only tested that it's given the file after
   `--scale`, or the folder after `--day`.
-- That no other run takes anything from a session's pipe. test/shared_pipe.py starts them all through a
-  session.
-- Splitting a CSV file into rows and cells, trimming them and finding its columns, `landing` included.
-  So are skipping blank rows, refusing a line break in a cell, and that a valid file is accepted.
+- That no other run takes anything from a session's pipe. test/shared_pipe.py starts other runs before and
+  during a session, and kills some.
+- Splitting a CSV file into rows and cells, trimming them and finding its columns, `landing` included,
+  and that a valid file is accepted.
+- Skipping blank rows and refusing a line break in a cell, so that no line of a logbook is overlooked.
 - Reading the command line, including the tolerance and the tare, and the exit code for a wrong one.
 - Turning a table's rows into lines of text.
 - The cells of every table but the species table. That includes the mark `not weighed again`, and all

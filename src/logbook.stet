@@ -90,8 +90,7 @@ pub fn parse(text: Str, landing: Str) -> List<Estimate> {
   estimates
 }
 
-// Without the column, every row counts. So this fails if the landings seem to be under another
-// name.
+// With no such column, every row counts. So this fails if one seems to have another name.
 fn has_landing_column(text: Str) -> Bool {
   claim before sheet.headings(source) { source == text }
   claim after sheet.headings(_) returned headings {
