@@ -63,6 +63,9 @@ A weighing that's lighter than the tare has a negative product weight. So it's r
 scale showed more than zero, it may be fish with no box, so it's marked `not weighed again`. A later weighing
 can settle it if it's unstable. Nothing settles a stable one, since nobody at the scale knew to repeat it.
 
+A stable weighing of exactly the tare is accepted as an empty box. **Fish of just that weight, with no box,
+can't be told from one.**
+
 ## A day's landings
 `--day FOLDER` takes the place of the landing's name and `--scale`. The logbook is taken to cover that day
 alone. It needs a `landing` column, and may have no rows.
@@ -142,8 +145,11 @@ bytes of the landing's name, and refused files by the bytes of theirs.
 Only one run at a time can read a session's named pipe. Any other takes nothing from it, and exits with 2
 and `already being read`. A run that has ended, even by being killed, blocks nobody, and any number of runs
 can read a plain file at once. **Another program that reads the pipe isn't noticed,** and the weighings that
-it takes are lost. Nor are two runs that read a CSV file from one pipe. A system that can't lock a named pipe
-refuses it after `--scale`, and only Linux has been tried.
+it takes are lost. A system that can't lock a named pipe refuses it after `--scale`, and only Linux has been
+tried.
+
+The logbook or the factors may be a pipe too, but **two runs that share such a pipe may each get only some of
+its rows.**
 
 Other columns in either CSV file are ignored, so **don't write a comma in a number.** Under the headings
 `species,live_kg,note`, the row `COD,1,500` is read as 1 kg, with the note "500".
