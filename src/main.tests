@@ -1,102 +1,100 @@
 // These tests run the real main and the real scale library. The logbook and the factors are on a
-// simulated disk, and the library reads its session from testdata/.
+// simulated disk, and the library reads its sessions from testdata/.
 import server/scenarios { CommandResult, run_command, write_file }
 
-fn with_landing(scene: fn()) {
-  files = [
-    ("honest.csv", "species,live_kg\nCOD,1.2\n"),
-    ("low.csv", "species,live_kg\nCOD,1\n"),
-    ("nothing.csv", "species,live_kg\n"),
-    ("huge.csv", "species,live_kg\nCOD,9000000000000000\nCOD,9000000000000000\n"),
-    ("factors.csv", "species,form,factor\nCOD,gutted,1.17\n"),
-    ("no_factors.csv", "species,form,factor\n"),
-  ]
-  scenarios.run(main, autostart: false, files: files.map(x => (x.0, x.1.bytes)), scene)
-}
+// The program lists a day's folder on the simulated disk, so that needs the same entries.
+const day_files: [(Str, [u8])] = embed "../testdata/days/"
 
+// Runs the command with `arguments`, and with options for the rest. A logbook of none is a missing
+// file, and a tolerance of none is a missing option.
 fn command(
-  logbook_file: Str,
-  factors_file: Str = "factors.csv",
-  session_file: Str = "settled.txt",
-  tolerance: Str = "10",
+  arguments: Str,
+  logbook_text: Str?,
+  factors_text: Str = "species,form,factor\nCOD,gutted,1.17\nHAD,gutted,1.17\n",
+  tolerance: Str? = "10",
 ) -> CommandResult {
-  run_command(
-    "L-1 --logbook {logbook_file} --factors {factors_file} --scale testdata/sessions/{session_file} --tolerance {tolerance}"
-  )
-}
+  var line = "{arguments} --logbook logbook.csv --factors factors.csv"
+  if tolerance is some(percent) { line.add(" --tolerance {percent}") }
 
-test "a landing within the tolerance exits with 0, even with rejected weighings" with scenarios {
-  with_landing(() => {
-    outcome = command("honest.csv")
-    expect outcome.exit_code == 0 and outcome.stderr == ""
-    expect outcome.stdout.ends_with("0 of 2 species flagged, 0 weighings unassigned, 3 rejected.\n")
+  var outcome: CommandResult? = none
+  scenarios.run(main, autostart: false, () => {
+    if logbook_text is some(text) { write_file("logbook.csv", text) }
+    write_file("factors.csv", factors_text)
+    for (name, bytes) in day_files { write_file("testdata/days/{name}", bytes) }
+    outcome = run_command(line)
   })
+
+  outcome else panic("the command wasn't run")
 }
 
-test "a flagged species or an unassigned weighing exits with 1" with scenarios {
-  with_landing(() => {
-    flagged = command("low.csv")
-    expect flagged.exit_code == 1
-    expect flagged.stdout.ends_with("1 of 2 species flagged, 0 weighings unassigned, 3 rejected.\n")
-
-    unassigned = command("nothing.csv", "no_factors.csv")
-    expect unassigned.exit_code == 1
-    expect unassigned.stdout.ends_with(
-      "0 of 1 species flagged, 1 weighing unassigned, 3 rejected.\n"
-    )
-  })
+fn for_landing(session_file: Str, name: Str = "L-1") -> Text {
+  "{name} --scale testdata/sessions/{session_file}"
 }
 
-test "a weighing isn't settled by one that came before it" with scenarios {
-  with_landing(() => {
-    outcome = command("honest.csv", session_file: "mixed.txt")
-    expect outcome.exit_code == 1
-    expect outcome.stdout.ends_with(
-      "0 of 2 species flagged, 0 weighings unassigned, 3 rejected, 1 not weighed again.\n"
-    )
-  })
-}
+fn for_day(folder: Str) -> Text { "--day testdata/days/{folder}" }
 
 fn refusal(message: Str) -> CommandResult {
   CommandResult { exit_code: 2, stderr: "reconcile: {message}\n" }
 }
 
+// It's within 10% of what settled.txt and mixed.txt land.
+const honest_logbook = "species,live_kg\nCOD,1.2\n"
+
+test "a landing within the tolerance exits with 0, even with rejected weighings" with scenarios {
+  outcome = command(for_landing("settled.txt"), honest_logbook)
+  expect outcome.exit_code == 0 and outcome.stderr == ""
+  expect outcome.stdout.ends_with("0 of 2 species flagged, 0 weighings unassigned, 3 rejected.\n")
+}
+
+test "a flagged species or an unassigned weighing exits with 1" with scenarios {
+  flagged = command(for_landing("settled.txt"), "species,live_kg\nCOD,1\n")
+  expect flagged.exit_code == 1
+  expect flagged.stdout.ends_with("1 of 2 species flagged, 0 weighings unassigned, 3 rejected.\n")
+
+  unassigned = command(for_landing("settled.txt"), "species,live_kg\n", "species,form,factor\n")
+  expect unassigned.exit_code == 1
+  expect unassigned.stdout.ends_with("0 of 1 species flagged, 1 weighing unassigned, 3 rejected.\n")
+}
+
+test "a weighing isn't settled by one that came before it" with scenarios {
+  outcome = command(for_landing("mixed.txt"), honest_logbook)
+  expect outcome.exit_code == 1
+  expect outcome.stdout.ends_with(
+    "0 of 2 species flagged, 0 weighings unassigned, 3 rejected, 1 not weighed again.\n"
+  )
+}
+
 test "bad input exits with 2, names its file, and gives no report" with scenarios {
-  with_landing(() => {
-    expect command("missing.csv") == refusal("missing.csv: no such file or folder")
-    expect command("honest.csv", "low.csv")
-      == refusal("low.csv: the first row has no column named form")
-    expect command("honest.csv", session_file: "unclosed.txt") == refusal(
-      "testdata/sessions/unclosed.txt: the session wasn't closed, so weighings may be missing"
-    )
-    expect command("huge.csv") == refusal("the total weight of COD is too large")
-  })
+  settled = for_landing("settled.txt")
+  expect command(settled, none) == refusal("logbook.csv: no such file or folder")
+  expect command(settled, honest_logbook, factors_text: honest_logbook)
+    == refusal("factors.csv: the first row has no column named form")
+  expect command(for_landing("unclosed.txt"), honest_logbook) == refusal(
+    "testdata/sessions/unclosed.txt: the session wasn't closed, so weighings may be missing"
+  )
+  expect command(settled, "species,live_kg\nCOD,9000000000000000\nCOD,9000000000000000\n")
+    == refusal("the total weight of COD is too large")
 }
 
 test "a tolerance that can't be used exactly is refused, and none is built in" with scenarios {
-  with_landing(() => {
-    expect command("honest.csv", tolerance: "-1")
-      == refusal("--tolerance: can't be negative (see --help)")
-    expect command("honest.csv", tolerance: "7.0000001")
-      == refusal("--tolerance has to be a number with at most 6 decimal places (see --help)")
-    expect run_command(
-      "L-1 --logbook honest.csv --factors factors.csv --scale testdata/sessions/mixed.txt"
-    ) == refusal("--tolerance is needed (see --help)")
-  })
+  settled = for_landing("settled.txt")
+  expect command(settled, honest_logbook, tolerance: "-1")
+    == refusal("--tolerance: can't be negative (see --help)")
+  expect command(settled, honest_logbook, tolerance: "7.0000001")
+    == refusal("--tolerance has to be a number with at most 6 decimal places (see --help)")
+  expect command(settled, honest_logbook, tolerance: none)
+    == refusal("--tolerance is needed (see --help)")
 }
 
 test "an option that's given twice is refused, so that neither value is dropped" with scenarios {
   (option, value) = each(
     ("--scale", "testdata/sessions/empty.txt"),
-    ("--logbook", "nothing.csv"),
-    ("--factors", "no_factors.csv"),
+    ("--logbook", "other.csv"),
+    ("--factors", "other.csv"),
     ("--tolerance", "1000"),
   )
-  with_landing(() => {
-    expect run_command(
-      "L-1 --logbook low.csv --factors factors.csv --scale testdata/sessions/mixed.txt --tolerance 10 {option} {value}"
-    ) == refusal("{option} was given twice (see --help)")
-  })
+  expect command("{for_landing("mixed.txt")} {option} {value}", honest_logbook)
+    == refusal("{option} was given twice (see --help)")
 }
 
 test "a tare that isn't one weight to the gram is refused" with scenarios {
@@ -110,26 +108,9 @@ test "a tare that isn't one weight to the gram is refused" with scenarios {
     ("3 --tare 3", "--tare was given twice"),
     ("0 --tare 3", "--tare was given twice"),
   )
-  what = each("L-1 --scale testdata/sessions/whole_cod.txt", "--day testdata/days/all_ok")
+  what = each(for_landing("whole_cod.txt"), for_day("all_ok"))
   logbook_text = "landing,species,live_kg\nL-1,COD,100\n"
-  expect_day("{what} --tare {tare}", logbook_text, refusal("{message} (see --help)"))
-}
-
-// Reconciles a logbook with a session in testdata/, at a tolerance of 10%.
-fn expect_outcome(
-  logbook_text: Str,
-  session_file: Str,
-  expected: CommandResult,
-  landing: Str = "L-1",
-  options: Str = "",
-  factors_text: Str = "species,form,factor\nCOD,gutted,1.17\nHAD,gutted,1.17\n",
-) {
-  files = [("logbook.csv", logbook_text.bytes), ("factors.csv", factors_text.bytes)]
-  scenarios.run(main, autostart: false, files: files, () => {
-    expect run_command(
-      "{landing} --logbook logbook.csv --factors factors.csv --scale testdata/sessions/{session_file} --tolerance 10 {options}"
-    ) == expected
-  })
+  expect command("{what} --tare {tare}", logbook_text) == refusal("{message} (see --help)")
 }
 
 test "fish that was only weighed while unstable doesn't pass" with scenarios {
@@ -146,10 +127,8 @@ test "fish that was only weighed while unstable doesn't pass" with scenarios {
     0 of 1 species flagged, 0 weighings unassigned, 1 rejected, 1 not weighed again.
 
     """
-  expect_outcome("species,live_kg\nCOD,100\n", "unstable_tuna.txt", CommandResult {
-    exit_code: 1,
-    stdout,
-  })
+  expect command(for_landing("unstable_tuna.txt"), "species,live_kg\nCOD,100\n")
+    == CommandResult { exit_code: 1, stdout }
 }
 
 test "a rejected weighing passes if it's weighed again, or showed no weight" with scenarios {
@@ -171,10 +150,8 @@ test "a rejected weighing passes if it's weighed again, or showed no weight" wit
     0 of 2 species flagged, 0 weighings unassigned, 5 rejected.
 
     """
-  expect_outcome("species,live_kg\nCOD,117\nHAD,50\n", "weighed_again.txt", CommandResult {
-    exit_code: 0,
-    stdout,
-  })
+  expect command(for_landing("weighed_again.txt"), "species,live_kg\nCOD,117\nHAD,50\n")
+    == CommandResult { exit_code: 0, stdout }
 }
 
 test "another trip's rows don't count" with scenarios {
@@ -191,32 +168,27 @@ test "another trip's rows don't count" with scenarios {
     "landing,species,live_kg\nL-1,COD,60\nL-2,COD,40\n",
     "species,Landing,live_kg\nCOD,L-1,35\nCOD,L-2,40\nHAD,l-1,500\nCOD, L-1 ,25\n",
   )
-  expect_outcome(logbook_text, "whole_cod.txt", CommandResult { exit_code: 1, stdout })
+  expect command(for_landing("whole_cod.txt"), logbook_text)
+    == CommandResult { exit_code: 1, stdout }
 }
 
 test "a logbook whose landings are under another heading is refused" with scenarios {
-  expect_outcome(
-    "landing_id,species,live_kg\nL-1,COD,50\nL-2,COD,50\n",
-    "whole_cod.txt",
-    refusal("logbook.csv: the first row has no column named landing, but has one named landing_id"),
+  logbook_text = "landing_id,species,live_kg\nL-1,COD,50\nL-2,COD,50\n"
+  expect command(for_landing("whole_cod.txt"), logbook_text) == refusal(
+    "logbook.csv: the first row has no column named landing, but has one named landing_id"
   )
 }
 
 test "a logbook that only has other trips is refused" with scenarios {
-  expect_outcome(
+  expect command(
+    for_landing("third_landing.txt", "L-3"),
     "landing,species,live_kg\nL-1,COD,60\nL-2,COD,40\n",
-    "third_landing.txt",
-    refusal("logbook.csv: there's no row for the landing L-3"),
-    landing: "L-3",
-  )
+  ) == refusal("logbook.csv: there's no row for the landing L-3")
 }
 
 test "a row that doesn't say which landing it's for is refused" with scenarios {
-  expect_outcome(
-    "landing,species,live_kg\nL-1,COD,60\n,COD,40\n",
-    "whole_cod.txt",
-    refusal("logbook.csv: line 3: an estimate needs a landing"),
-  )
+  expect command(for_landing("whole_cod.txt"), "landing,species,live_kg\nL-1,COD,60\n,COD,40\n")
+    == refusal("logbook.csv: line 3: an estimate needs a landing")
 }
 
 test "blank rows and blank headings are ignored in either file" with scenarios {
@@ -229,20 +201,16 @@ test "blank rows and blank headings are ignored in either file" with scenarios {
     0 of 1 species flagged, 0 weighings unassigned, 0 rejected.
 
     """
-  expect_outcome(
+  expect command(
+    for_landing("gutted_cod.txt"),
     ",,\nlanding_port,landing,species,live_kg, , \n   \nWick,L-1,COD,117,,\n,\nWick,L-2,COD,50,,\n",
-    "gutted_cod.txt",
-    CommandResult { exit_code: 0, stdout },
     factors_text: " \nspecies,form,factor\nCOD,gutted,1.17\n,,,,\n",
-  )
+  ) == CommandResult { exit_code: 0, stdout }
 }
 
 test "a blank row still counts in line numbers" with scenarios {
-  expect_outcome(
-    ",,\nlanding,species,live_kg\n   \nL-1,COD,lots\n",
-    "whole_cod.txt",
-    refusal("logbook.csv: line 4: live_kg must be 0 or more, with at most 3 decimals"),
-  )
+  expect command(for_landing("whole_cod.txt"), ",,\nlanding,species,live_kg\n   \nL-1,COD,lots\n")
+    == refusal("logbook.csv: line 4: live_kg must be 0 or more, with at most 3 decimals")
 }
 
 test "a species with an unassigned weighing is incomplete, unless it's flagged" with scenarios {
@@ -262,10 +230,8 @@ test "a species with an unassigned weighing is incomplete, unless it's flagged" 
     1 of 3 species flagged, 2 weighings unassigned, 0 rejected.
 
     """
-  expect_outcome("species,live_kg\nCOD,100\nHAD,60\nPOK,30\n", "headed.txt", CommandResult {
-    exit_code: 1,
-    stdout,
-  })
+  expect command(for_landing("headed.txt"), "species,live_kg\nCOD,100\nHAD,60\nPOK,30\n")
+    == CommandResult { exit_code: 1, stdout }
 }
 
 test "a species with a weighing that's not weighed again is incomplete" with scenarios {
@@ -288,10 +254,8 @@ test "a species with a weighing that's not weighed again is incomplete" with sce
     0 of 1 species flagged, 1 weighing unassigned, 3 rejected, 2 not weighed again.
 
     """
-  expect_outcome("species,live_kg\nCOD,137\n", "partly_weighed_again.txt", CommandResult {
-    exit_code: 1,
-    stdout,
-  })
+  expect command(for_landing("partly_weighed_again.txt"), "species,live_kg\nCOD,137\n")
+    == CommandResult { exit_code: 1, stdout }
 }
 
 test "a flagged species with a very long code is in the report" with scenarios {
@@ -306,11 +270,10 @@ test "a flagged species with a very long code is in the report" with scenarios {
     1 of 3 species flagged, 0 weighings unassigned, 0 rejected.
 
     """
-  expect_outcome(
+  expect command(
+    for_landing("two_species.txt"),
     "species,live_kg\nZZZ,2\nXXXXXXXXXXXXXXXXXXXXXXXXXXXXXXXXXXXXXXXXXXXXXXXXXXXXXXXXXXXXXXXXX,5\nCOD,100\n",
-    "two_species.txt",
-    CommandResult { exit_code: 1, stdout },
-  )
+  ) == CommandResult { exit_code: 1, stdout }
 }
 
 test "the tare comes off once for each weighing" with scenarios {
@@ -323,12 +286,8 @@ test "the tare comes off once for each weighing" with scenarios {
     0 of 1 species flagged, 0 weighings unassigned, 0 rejected.
 
     """
-  expect_outcome(
-    "species,live_kg\nCOD,100\n",
-    "four_boxes.txt",
-    CommandResult { exit_code: 0, stdout },
-    options: "--tare 3",
-  )
+  expect command("{for_landing("four_boxes.txt")} --tare 3", "species,live_kg\nCOD,100\n")
+    == CommandResult { exit_code: 0, stdout }
 }
 
 test "the tare comes off before the factor is applied and the result is rounded" with scenarios {
@@ -342,12 +301,10 @@ test "the tare comes off before the factor is applied and the result is rounded"
     1 of 2 species flagged, 0 weighings unassigned, 0 rejected.
 
     """
-  expect_outcome(
+  expect command(
+    "{for_landing("gutted_boxes.txt")} --tare 2.5",
     "species,live_kg\nCOD,64.48\nHAD,55\n",
-    "gutted_boxes.txt",
-    CommandResult { exit_code: 1, stdout },
-    options: "--tare 2.5",
-  )
+  ) == CommandResult { exit_code: 1, stdout }
 }
 
 test "an unassigned or rejected weighing shows its product weight" with scenarios {
@@ -369,12 +326,8 @@ test "an unassigned or rejected weighing shows its product weight" with scenario
     0 of 1 species flagged, 1 weighing unassigned, 2 rejected, 1 not weighed again.
 
     """
-  expect_outcome(
-    "species,live_kg\nCOD,35\n",
-    "listed_boxes.txt",
-    CommandResult { exit_code: 1, stdout },
-    options: "--tare 2.5",
-  )
+  expect command("{for_landing("listed_boxes.txt")} --tare 2.5", "species,live_kg\nCOD,35\n")
+    == CommandResult { exit_code: 1, stdout }
 }
 
 test "a tare of zero is the same as none" with scenarios {
@@ -387,12 +340,9 @@ test "a tare of zero is the same as none" with scenarios {
     1 of 1 species flagged, 0 weighings unassigned, 0 rejected.
 
     """
-  expect_outcome(
-    "species,live_kg\nCOD,100\n",
-    "four_boxes.txt",
-    CommandResult { exit_code: 1, stdout },
-    options: each("", "--tare 0", "--tare 0.000"),
-  )
+  tare = each("", "--tare 0", "--tare 0.000")
+  expect command("{for_landing("four_boxes.txt")} {tare}", "species,live_kg\nCOD,100\n")
+    == CommandResult { exit_code: 1, stdout }
 }
 
 test "a weighing that's lighter than its box is rejected, and takes nothing off a total"
@@ -413,12 +363,8 @@ test "a weighing that's lighter than its box is rejected, and takes nothing off 
     0 of 1 species flagged, 0 weighings unassigned, 4 rejected, 3 not weighed again.
 
     """
-  expect_outcome(
-    "species,live_kg\nCOD,100\n",
-    "light_boxes.txt",
-    CommandResult { exit_code: 1, stdout },
-    options: "--tare 3",
-  )
+  expect command("{for_landing("light_boxes.txt")} --tare 3", "species,live_kg\nCOD,100\n")
+    == CommandResult { exit_code: 1, stdout }
 }
 
 test "fish that's lighter than the tare doesn't pass" with scenarios {
@@ -437,12 +383,10 @@ test "fish that's lighter than the tare doesn't pass" with scenarios {
     0 of 1 species flagged, 0 weighings unassigned, 3 rejected, 3 not weighed again.
 
     """
-  expect_outcome(
+  expect command(
+    "{for_landing("unboxed_tuna.txt")} --tare 40",
     "landing,species,live_kg\nL-1,COD,100\n",
-    "unboxed_tuna.txt",
-    CommandResult { exit_code: 1, stdout },
-    options: "--tare 40",
-  )
+  ) == CommandResult { exit_code: 1, stdout }
 }
 
 test "a weighing that's no heavier than the tare is only settled if it's unstable" with scenarios {
@@ -466,12 +410,10 @@ test "a weighing that's no heavier than the tare is only settled if it's unstabl
     0 of 3 species flagged, 0 weighings unassigned, 6 rejected, 3 not weighed again.
 
     """
-  expect_outcome(
+  expect command(
+    "{for_landing("around_the_tare.txt")} --tare 2.5",
     "landing,species,live_kg\nL-1,COD,25\nL-1,HAD,25\nL-1,POK,25\n",
-    "around_the_tare.txt",
-    CommandResult { exit_code: 1, stdout },
-    options: "--tare 2.5",
-  )
+  ) == CommandResult { exit_code: 1, stdout }
 }
 
 test "an empty box doesn't settle a full one" with scenarios {
@@ -489,27 +431,8 @@ test "an empty box doesn't settle a full one" with scenarios {
     0 of 1 species flagged, 0 weighings unassigned, 2 rejected, 2 not weighed again.
 
     """
-  expect_outcome(
-    "species,live_kg\nCOD,0\n",
-    "empty_box.txt",
-    CommandResult { exit_code: 1, stdout },
-    options: "--tare 3",
-  )
-}
-
-// The program lists a day's folder on the simulated disk, and the library reads it from testdata/.
-const day_files: [(Str, [u8])] = embed "../testdata/days/"
-
-// Runs with these arguments and this logbook, at a tolerance of 10% unless another is given.
-fn expect_day(arguments: Str, logbook_text: Str, expected: CommandResult, tolerance: Str = "10") {
-  scenarios.run(main, autostart: false, () => {
-    write_file("logbook.csv", logbook_text)
-    write_file("factors.csv", "species,form,factor\nCOD,gutted,1.17\nHAD,gutted,1.17\n")
-    for (name, bytes) in day_files { write_file("testdata/days/{name}", bytes) }
-    expect run_command(
-      "{arguments} --logbook logbook.csv --factors factors.csv --tolerance {tolerance}"
-    ) == expected
-  })
+  expect command("{for_landing("empty_box.txt")} --tare 3", "species,live_kg\nCOD,0\n")
+    == CommandResult { exit_code: 1, stdout }
 }
 
 test "a day's landings are ranked by their weight in doubt" with scenarios {
@@ -532,7 +455,7 @@ test "a day's landings are ranked by their weight in doubt" with scenarios {
     5 of 6 landings need attention, 1 file refused.
 
     """
-  expect_day("--day testdata/days/ranked", logbook_text, CommandResult { exit_code: 1, stdout })
+  expect command(for_day("ranked"), logbook_text) == CommandResult { exit_code: 1, stdout }
 }
 
 test "a day whose landings are all ok exits with 0" with scenarios {
@@ -548,7 +471,7 @@ test "a day whose landings are all ok exits with 0" with scenarios {
     0 of 3 landings need attention, 0 files refused.
 
     """
-  expect_day("--day testdata/days/all_ok", logbook_text, CommandResult { exit_code: 0, stdout })
+  expect command(for_day("all_ok"), logbook_text) == CommandResult { exit_code: 0, stdout }
 }
 
 test "a gap and the uncounted weight only overlap if the gap is positive" with scenarios {
@@ -566,7 +489,7 @@ test "a gap and the uncounted weight only overlap if the gap is positive" with s
     4 of 4 landings need attention, 0 files refused.
 
     """
-  expect_day("--day testdata/days/uncounted", logbook_text, CommandResult { exit_code: 1, stdout })
+  expect command(for_day("uncounted"), logbook_text) == CommandResult { exit_code: 1, stdout }
 }
 
 test "ties go by name, and a landing that isn't ok comes before one that is" with scenarios {
@@ -585,12 +508,8 @@ test "ties go by name, and a landing that isn't ok comes before one that is" wit
     5 of 6 landings need attention, 0 files refused.
 
     """
-  expect_day(
-    "--day testdata/days/ties",
-    logbook_text,
-    CommandResult { exit_code: 1, stdout },
-    tolerance: "7.5",
-  )
+  expect command(for_day("ties"), logbook_text, tolerance: "7.5")
+    == CommandResult { exit_code: 1, stdout }
 }
 
 test "a refused file doesn't stop the day" with scenarios {
@@ -615,7 +534,7 @@ test "a refused file doesn't stop the day" with scenarios {
     3 of 4 landings need attention, 5 files refused.
 
     """
-  expect_day("--day testdata/days/refused", logbook_text, CommandResult { exit_code: 1, stdout })
+  expect command(for_day("refused"), logbook_text) == CommandResult { exit_code: 1, stdout }
 }
 
 test "the tare applies to every landing of a day, and to its weight in doubt" with scenarios {
@@ -633,10 +552,8 @@ test "the tare applies to every landing of a day, and to its weight in doubt" wi
     4 of 5 landings need attention, 0 files refused.
 
     """
-  expect_day("--day testdata/days/boxes --tare 2.5", logbook_text, CommandResult {
-    exit_code: 1,
-    stdout,
-  })
+  expect command("{for_day("boxes")} --tare 2.5", logbook_text)
+    == CommandResult { exit_code: 1, stdout }
 }
 
 test "all that the scale showed is in doubt if it's no more than the tare" with scenarios {
@@ -654,24 +571,19 @@ test "all that the scale showed is in doubt if it's no more than the tare" with 
     4 of 5 landings need attention, 0 files refused.
 
     """
-  expect_day("--day testdata/days/light --tare 40", logbook_text, CommandResult {
-    exit_code: 1,
-    stdout,
-  })
+  expect command("{for_day("light")} --tare 40", logbook_text)
+    == CommandResult { exit_code: 1, stdout }
 }
 
 test "ditto marks don't swallow a row of the logbook or of the factors" with scenarios {
-  expect_day(
-    each("--day testdata/days/all_ok", "L-1 --scale testdata/sessions/whole_cod.txt"),
-    "landing,species,live_kg,port\nL-1,COD,100,\"\nL-2,COD,900,\"\n",
-    refusal("logbook.csv: line 2: a cell has a line break in it"),
-  )
-  expect_outcome(
+  what = each(for_day("all_ok"), for_landing("whole_cod.txt"))
+  expect command(what, "landing,species,live_kg,port\nL-1,COD,100,\"\nL-2,COD,900,\"\n")
+    == refusal("logbook.csv: line 2: a cell has a line break in it")
+  expect command(
+    for_landing("whole_cod.txt"),
     "landing,species,live_kg\nL-1,COD,100\n",
-    "whole_cod.txt",
-    refusal("factors.csv: line 2: a cell has a line break in it"),
     factors_text: "species,form,factor,source\nCOD,gutted,1.17,\"\nCOD,headed,1.7,\"\n",
-  )
+  ) == refusal("factors.csv: line 2: a cell has a line break in it")
 }
 
 test "a day's logbook may have no rows" with scenarios {
@@ -686,7 +598,7 @@ test "a day's logbook may have no rows" with scenarios {
     0 of 0 landings need attention, 1 file refused.
 
     """
-  expect_day("--day testdata/days/empty_file", logbook_text, CommandResult { exit_code: 1, stdout })
+  expect command(for_day("empty_file"), logbook_text) == CommandResult { exit_code: 1, stdout }
 }
 
 test "a day needs a logbook with a landing column, and a folder" with scenarios {
@@ -698,7 +610,7 @@ test "a day needs a logbook with a landing column, and a folder" with scenarios 
     ),
     ("missing", "landing,species,live_kg\n", "missing: no such file or folder"),
   )
-  expect_day("--day {folder}", logbook_text, refusal(message))
+  expect command("--day {folder}", logbook_text) == refusal(message)
 }
 
 test "a run is for a day, or for one landing with its session" with scenarios {
@@ -712,5 +624,6 @@ test "a run is for a day, or for one landing with its session" with scenarios {
     ("L-1", "--scale is needed"),
     ("--scale testdata/sessions/mixed.txt", "too few arguments for LANDING: expected 1"),
   )
-  expect_day(arguments, "landing,species,live_kg\nL-1,COD,100\n", refusal("{message} (see --help)"))
+  expect command(arguments, "landing,species,live_kg\nL-1,COD,100\n")
+    == refusal("{message} (see --help)")
 }
