@@ -113,6 +113,63 @@ test "a tare that isn't one weight to the gram is refused" with scenarios {
   expect command("{what} --tare {tare}", logbook_text) == refusal("{message} (see --help)")
 }
 
+test "hauls and forms add up, however the files are spelled and saved" with scenarios {
+  stdout = """
+    Landing L-1, tolerance 10%
+
+    Species  Weighings  Logbook kg  Landed kg  Gap kg  Allowed kg  Result
+    COD              3      57.500     57.657  -0.157       5.765  ok
+    HAD              2       0.003      0.004  -0.001       0.000  FLAGGED
+
+    Unassigned weighings
+    Line  Species  Form    Product kg  Reason
+       8  LIN      gutted       0.500  no factor
+
+    1 of 2 species flagged, 1 weighing unassigned, 0 rejected.
+
+    """
+  expect command(
+    for_landing("windows_lines.txt"),
+    "\u{feff}Live_kg,Haul,Species\r\n30,1,cod\r\n27.5,2, COD \r\n0.003,2,Had\r\n",
+    factors_text: "factor,species,form\r\n1.13,cod,Gutted\r\n1.7,COD,headed\r\n1.5,HAD,gutted\r\n",
+  ) == CommandResult { exit_code: 1, stdout }
+}
+
+test "a tolerance of 100% passes undeclared fish, but not fish that never came ashore"
+    with scenarios {
+  stdout = """
+    Landing L-1, tolerance 100%
+
+    Species  Weighings  Logbook kg  Landed kg   Gap kg  Allowed kg  Result
+    BFT              1       0.000     30.000  -30.000      30.000  ok
+    COD              1     200.000    100.000  100.000     100.000  ok
+    HAD              0       5.000      0.000    5.000       0.000  FLAGGED
+
+    1 of 3 species flagged, 0 weighings unassigned, 0 rejected.
+
+    """
+  logbook_text = "species,live_kg\nCOD,200\nHAD,5\n"
+  expect command(for_landing("undeclared_tuna.txt"), logbook_text, tolerance: "100")
+    == CommandResult { exit_code: 1, stdout }
+}
+
+test "a product may have the same factor twice, but not two different ones" with scenarios {
+  expect command(
+    for_landing("gutted_cod.txt"),
+    "species,live_kg\nCOD,117\n",
+    factors_text: "species,form,factor\nCOD,gutted,1.17\nCOD,gutted,1.170\ncod,Gutted,1.18\n",
+  ) == refusal("factors.csv: line 4: COD gutted already has a different factor")
+}
+
+test "a session is refused if it goes on after CLOSE, or its name differs in case" with scenarios {
+  (session_file, reason) = each(
+    ("tuna_after_close.txt", "line 5: there's more after the session was closed"),
+    ("lower_case_name.txt", "line 1: this session is for l-1, not L-1"),
+  )
+  expect command(for_landing(session_file), "species,live_kg\nCOD,100\n")
+    == refusal("testdata/sessions/{session_file}: {reason}")
+}
+
 test "fish that was only weighed while unstable doesn't pass" with scenarios {
   stdout = """
     Landing L-1, tolerance 10%
@@ -177,6 +234,20 @@ test "a logbook whose landings are under another heading is refused" with scenar
   expect command(for_landing("whole_cod.txt"), logbook_text) == refusal(
     "logbook.csv: the first row has no column named landing, but has one named landing_id"
   )
+}
+
+test "every row counts if the landings are under a heading such as trip" with scenarios {
+  stdout = """
+    Landing L-1, tolerance 10%
+
+    Species  Weighings  Logbook kg  Landed kg  Gap kg  Allowed kg  Result
+    COD              1     150.000    100.000  50.000      10.000  FLAGGED
+
+    1 of 1 species flagged, 0 weighings unassigned, 0 rejected.
+
+    """
+  expect command(for_landing("whole_cod.txt"), "trip,species,live_kg\nL-1,COD,100\nL-2,COD,50\n")
+    == CommandResult { exit_code: 1, stdout }
 }
 
 test "a logbook that only has other trips is refused" with scenarios {
@@ -416,6 +487,21 @@ test "a weighing that's no heavier than the tare is only settled if it's unstabl
   ) == CommandResult { exit_code: 1, stdout }
 }
 
+test "a stable weighing of exactly the tare is an empty box" with scenarios {
+  stdout = """
+    Landing L-1, tolerance 10%, tare 40.000 kg
+
+    Species  Weighings  Logbook kg  Landed kg  Gap kg  Allowed kg  Result
+    BFT              1       0.000      0.000   0.000       0.000  ok
+    COD              1     100.000    100.000   0.000      10.000  ok
+
+    0 of 2 species flagged, 0 weighings unassigned, 0 rejected.
+
+    """
+  arguments = "{for_landing("tuna_as_heavy_as_a_box.txt")} --tare 40"
+  expect command(arguments, "species,live_kg\nCOD,100\n") == CommandResult { exit_code: 0, stdout }
+}
+
 test "an empty box doesn't settle a full one" with scenarios {
   stdout = """
     Landing L-1, tolerance 10%, tare 3.000 kg
@@ -535,6 +621,29 @@ test "a refused file doesn't stop the day" with scenarios {
 
     """
   expect command(for_day("refused"), logbook_text) == CommandResult { exit_code: 1, stdout }
+}
+
+test "a file is refused for one species' total or a second session, but not for its sum"
+    with scenarios {
+  logbook_text = "landing,species,live_kg\nL-1,COD,100\nL-3,COD,100\nL-4,COD,100\n"
+  stdout = """
+    Day's landings, tolerance 10%
+
+    Landing  File   Logbook kg             Landed kg           In doubt kg  Worst species  Gap kg  Result
+    L-1      -         100.000                     -                     -  -                   -  REFUSED
+    L-3      -         100.000                     -                     -  -                   -  REFUSED
+    L-2      b.txt           -  9223372036854775.808  9223372036854775.808  -                   -  NO LOGBOOK
+    L-4      -         100.000                     -               100.000  -                   -  NOT WEIGHED
+
+    Refused files
+    File   Landing  Reason
+    a.txt  L-1      the total weight of COD is too large
+    c.txt  L-3      line 4: there's more after the session was closed
+
+    4 of 4 landings need attention, 2 files refused.
+
+    """
+  expect command(for_day("too_heavy"), logbook_text) == CommandResult { exit_code: 1, stdout }
 }
 
 test "the tare applies to every landing of a day, and to its weight in doubt" with scenarios {
