@@ -1,20 +1,15 @@
+import ./readings { stable }
 import ./scale { ScaleError }
-import ./session { Reading, Weighed }
+import ./session { Weighed }
 import ./weights { Grams }
 
 fn whole_cod(name: Str, landing: Text, grams: Grams) -> SessionFile {
-  reading = Reading {
-    line: 2,
-    species: "COD",
-    form: "whole",
-    grams,
-    shown_grams: grams,
-    is_stable: true,
-  }
-
   SessionFile {
     name: name.bytes,
-    contents: :complete(landing, Weighed { accepted: [reading], rejected: [] }),
+    contents: :complete(landing, Weighed {
+      accepted: [stable("COD", "whole", grams)],
+      rejected: [],
+    }),
   }
 }
 

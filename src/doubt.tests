@@ -1,3 +1,4 @@
+import ./readings { stable, unstable }
 import ./reconcile { Totals }
 import ./session { Reading, Weighing }
 import ./weights { Grams }
@@ -11,13 +12,10 @@ fn within_tolerance(species: Text, estimated: Grams, landed: Grams) -> SpeciesLi
   SpeciesLine { ..flagged(species, estimated, landed), is_flagged: false }
 }
 
-fn headed(species: Text, grams: Grams) -> Weighing {
-  Reading { line: 2, species, form: "headed", grams, shown_grams: grams, is_stable: true }
-}
+fn headed(species: Text, grams: Grams) -> Weighing { stable(species, "headed", grams) }
 
-fn unstable(species: Text, grams: Int, is_settled: Bool) -> Rejection {
-  reading = Reading { line: 3, species, form: "whole", grams, shown_grams: grams, is_stable: false }
-  Rejection { reading, is_settled }
+fn rejection(species: Text, grams: Int, is_settled: Bool) -> Rejection {
+  Rejection { reading: unstable(species, "whole", grams), is_settled }
 }
 
 fn doubt_of(lines: List<SpeciesLine>, unassigned: List<Weighing>) -> i128 {
@@ -28,7 +26,11 @@ test "what's unassigned or not weighed again is in doubt, whether or not its spe
   reconciliation = Reconciliation {
     lines: [within_tolerance("COD", 105, 100)],
     unassigned: [headed("COD", 1), headed("LIN", 20)],
-    rejected: [unstable("BFT", 300, false), unstable("COD", 4000, true), unstable("COD", -5, true)],
+    rejected: [
+      rejection("BFT", 300, false),
+      rejection("COD", 4000, true),
+      rejection("COD", -5, true),
+    ],
   }
 
   expect uncounted(reconciliation) == 321
@@ -37,7 +39,7 @@ test "what's unassigned or not weighed again is in doubt, whether or not its spe
 
 test "a weighing that's no heavier than its box is in doubt by all that the scale showed" {
   (grams, in_doubt) = each((1, 1), (0, 40), (-39, 1))
-  reading = Reading { ..unstable("BFT", grams + 40, false).reading, grams }
+  reading = Reading { ..unstable("BFT", "whole", grams + 40), grams }
   rejected = [Rejection { reading, is_settled: false }]
   expect by_species(Reconciliation { lines: [], unassigned: [], rejected }) == in_doubt
 }

@@ -1,12 +1,9 @@
+import ./readings { stable }
 import ./scale { ScaleError }
-import ./session { Reading, Weighed, Weighing }
+import ./session { Weighed, Weighing }
 import ./weights { Grams }
 
 fn cod(live: Grams) -> Estimate { Estimate { species: "COD", live } }
-
-fn weighing(form: Text, grams: Grams) -> Weighing {
-  Reading { line: 2, species: "COD", form, grams, shown_grams: grams, is_stable: true }
-}
 
 fn complete(accepted: List<Weighing>) -> Contents {
   :complete("L-1", Weighed { accepted, rejected: [] })
@@ -22,7 +19,7 @@ fn row_of(estimates: [Estimate], accepted: List<Weighing>) -> Row {
 
 test "a file is refused for the first reason that applies" {
   error = ScaleError { message: "the scale's reason" }
-  too_heavy = complete([weighing("whole", Int.max_value()), weighing("whole", 1)])
+  too_heavy = complete([stable("COD", "whole", Int.max_value()), stable("COD", "whole", 1)])
   expect outcome_of(:unopened(error), 0) == :refused("the scale's reason")
   expect outcome_of(each(:broken("L-1", error), too_heavy, complete([])), 2)
     == :refused("more than one session for this landing")
@@ -41,7 +38,7 @@ test "all that was declared is in doubt if nothing was weighed" {
 }
 
 test "all that crossed the dock is in doubt if there's no logbook row" {
-  expect row_of([], [weighing("whole", 100), weighing("headed", 20)]) == Row {
+  expect row_of([], [stable("COD", "whole", 100), stable("COD", "headed", 20)]) == Row {
     landing: "L-1",
     verdict: :no_logbook,
     declared: none,
@@ -55,13 +52,13 @@ test "all that crossed the dock is in doubt if there's no logbook row" {
 }
 
 test "a flag comes before an unassigned weighing, and even one of zero grams isn't ok" {
-  accepted = [weighing("whole", 100), weighing("headed", 0)]
+  accepted: List<Weighing> = [stable("COD", "whole", 100), stable("COD", "headed", 0)]
   flagged = row_of([cod(111)], accepted)
   expect flagged.verdict == :flagged and flagged.in_doubt == 11 and flagged.worst?.species == "COD"
 
   incomplete = row_of([cod(110)], accepted)
   expect incomplete.verdict == :incomplete and incomplete.in_doubt == 0 and incomplete.worst is none
 
-  ok = row_of([cod(110)], [weighing("whole", 100)])
+  ok = row_of([cod(110)], [stable("COD", "whole", 100)])
   expect ok.verdict == :ok and ok.in_doubt == 0 and ok.worst is none
 }

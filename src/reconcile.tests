@@ -1,9 +1,7 @@
+import ./readings { stable, unstable }
+
 fn published() -> Factors {
   factors.parse("species,form,factor\nCOD,gutted,1.17\nCOD,headed,1.7\nHAD,gutted,1.5\n")
-}
-
-fn weighing(species: Text, form: Text, grams: Grams) -> Weighing {
-  Reading { line: 2, species, form, grams, shown_grams: grams, is_stable: true }
 }
 
 fn line(
@@ -23,31 +21,31 @@ fn line(
 
 test "every form and every haul of a species goes on one line" {
   estimates = [Estimate { species: "COD", live: 2000 }, Estimate { species: "COD", live: 1500 }]
-  weighings = ["whole", "gutted", "headed"].map(form => weighing("COD", form, 1000))
+  weighings = ["whole", "gutted", "headed"].map(form => Weighing(stable("COD", form, 1000)))
   expect reconcile(estimates, weighings, [], published(), 10)
     == Reconciliation { lines: [line("COD", 3500, 3870, 3, false)], unassigned: [], rejected: [] }
 }
 
 test "a species that's only in the logbook, or only on the dock, is flagged" {
   estimates = [Estimate { species: "HAD", live: 500 }]
-  expect reconcile(estimates, [weighing("BSS", "whole", 70)], [], published(), 10).lines
+  expect reconcile(estimates, [stable("BSS", "whole", 70)], [], published(), 10).lines
     == [line("BSS", 0, 70, 1, true), line("HAD", 500, 0, 0, true)]
 }
 
 test "a species gets a line for a weight of zero, but not for a published factor alone" {
   estimates = [Estimate { species: "POK", live: 0 }]
-  expect reconcile(estimates, [weighing("COD", "gutted", 0)], [], published(), 10).lines
+  expect reconcile(estimates, [stable("COD", "gutted", 0)], [], published(), 10).lines
     == [line("COD", 0, 0, 1, false), line("POK", 0, 0, 0, false)]
 }
 
 test "a weighing with no factor is unassigned" {
-  weighings = [weighing("HAD", "headed", 10), weighing("LIN", "gutted", 20)]
+  weighings: List<Weighing> = [stable("HAD", "headed", 10), stable("LIN", "gutted", 20)]
   expect reconcile([], weighings, [], published(), 10)
     == Reconciliation { lines: [], unassigned: copy weighings[..], rejected: [] }
 }
 
 test "each weighing is rounded before it's added" {
-  one_gram = weighing("HAD", "gutted", 1)
+  one_gram = stable("HAD", "gutted", 1)
   expect reconcile([], [one_gram, one_gram], [], published(), 10).lines
     == [line("HAD", 0, 4, 2, true)]
 }
@@ -56,11 +54,11 @@ test "a total that's too large is refused" {
   most = Estimate { species: "COD", live: Int.max_value() }
   expect reconcile([most, most], [], [], published(), 10) fails TooHeavy { species: "COD" }
 
-  heaviest = weighing("COD", "whole", Int.max_value())
+  heaviest = stable("COD", "whole", Int.max_value())
   expect reconcile([], [heaviest, heaviest], [], published(), 10) fails TooHeavy { species: "COD" }
   expect reconcile(
     [],
-    [weighing("COD", "gutted", Int.max_value())],
+    [stable("COD", "gutted", Int.max_value())],
     [],
     published(),
     10,
@@ -68,17 +66,9 @@ test "a total that's too large is refused" {
 }
 
 test "a rejected weighing is in no total and gets no line, and an unassigned one can settle it" {
-  tuna = Reading {
-    line: 1,
-    species: "BFT",
-    form: "whole",
-    grams: 300,
-    shown_grams: 300,
-    is_stable: false,
-  }
-
-  ling = Reading { ..tuna, species: "LIN", form: "gutted" }
-  again = weighing("LIN", "gutted", 20)
+  tuna = unstable("BFT", "whole", 300, line: 1)
+  ling = unstable("LIN", "gutted", 300, line: 1)
+  again = stable("LIN", "gutted", 20)
   expect reconcile([], [again], [tuna, ling], published(), 10) == Reconciliation {
     lines: [],
     unassigned: [again],
@@ -91,17 +81,8 @@ test "a rejected weighing is in no total and gets no line, and an unassigned one
 
 test "only its own unassigned or unsettled weighings make a line incomplete" {
   estimates = ["COD", "HAD", "POK"].map(species => Estimate { species, live: 5 })
-  weighings = [weighing("COD", "filleted", 0), weighing("POK", "whole", 5)]
-  haddock = Reading {
-    line: 1,
-    species: "HAD",
-    form: "whole",
-    grams: 9,
-    shown_grams: 9,
-    is_stable: false,
-  }
-
-  rejected = [haddock, Reading { ..haddock, species: "POK" }]
+  weighings: List<Weighing> = [stable("COD", "filleted", 0), stable("POK", "whole", 5)]
+  rejected = ["HAD", "POK"].map(species => unstable(species, "whole", 9, line: 1))
   expect reconcile(estimates, weighings, rejected, published(), 100).lines == [
     SpeciesLine { ..line("COD", 5, 0, 0, true), is_incomplete: true },
     SpeciesLine { ..line("HAD", 5, 0, 0, true), is_incomplete: true },

@@ -1,9 +1,11 @@
+import ./readings
+
 fn unstable(line: Int, grams: Int = 1) -> Reading {
-  Reading { line, species: "COD", form: "gutted", grams, shown_grams: grams, is_stable: false }
+  readings.unstable("COD", "gutted", grams, line)
 }
 
 fn stable(line: Int, species: Text = "COD", form: Text = "gutted", grams: Int = 1) -> Weighing {
-  Weighing(Reading { line, species, form, grams, shown_grams: grams, is_stable: true })
+  readings.stable(species, form, grams, line)
 }
 
 fn settled(rejected: [Reading], accepted: [Weighing]) -> List<Bool> {

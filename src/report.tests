@@ -1,3 +1,4 @@
+import ./readings { stable, unstable }
 import ./reconcile { Totals }
 
 expect kilograms(0) == "0.000"
@@ -8,10 +9,6 @@ expect kilograms(Int.min_value()) == "-9223372036854775.808"
 expect settings_text(10, 0) == "tolerance 10%"
 expect settings_text(10, 0.001) == "tolerance 10%, tare 0.001 kg"
 expect settings_text(7.5, 1200) == "tolerance 7.5%, tare 1200.000 kg"
-
-fn reading(line: Int, grams: Int, is_stable: Bool) -> Reading {
-  Reading { line, species: "LIN", form: "gutted", grams, shown_grams: grams, is_stable }
-}
 
 fn settled(rejected: Reading) -> Rejection { Rejection { reading: rejected, is_settled: true } }
 
@@ -31,11 +28,11 @@ test "a report has the species, and every weighing that was left out of them" {
         is_incomplete: false,
       },
     ],
-    unassigned: [reading(3, 20_000, true)],
+    unassigned: [stable("LIN", "gutted", 20_000, line: 3)],
     rejected: [
-      settled(reading(4, 7, false)),
-      settled(reading(5, -7, true)),
-      settled(reading(10, -7, false)),
+      settled(unstable("LIN", "gutted", 7, line: 4)),
+      settled(stable("LIN", "gutted", -7, line: 5)),
+      settled(unstable("LIN", "gutted", -7, line: 10)),
     ],
   }
 
@@ -67,7 +64,7 @@ test "empty tables are left out" {
 }
 
 test "a code can't send commands to the officer's terminal" {
-  hidden = Reading { ..reading(2, 1, false), species: "\u{1b}[2J" }
+  hidden = unstable("\u{1b}[2J", "gutted", 1)
   expect not render("\u{1b}[8m", 10, 0, Reconciliation {
     lines: [],
     unassigned: [],
@@ -76,8 +73,12 @@ test "a code can't send commands to the officer's terminal" {
 }
 
 test "large counts are all written the same way" {
-  many = List.filled(1000, reading(2, 1, true)).filter_map(one => Weighing.of(one))
-  rejected = List.filled(1000, Rejection { reading: reading(3, 1, false), is_settled: false })
+  many = List.filled(1000, stable("LIN", "gutted", 1)).filter_map(one => Weighing.of(one))
+  rejected = List.filled(1000, Rejection {
+    reading: unstable("LIN", "gutted", 1, line: 3),
+    is_settled: false,
+  })
+
   expect summary(Reconciliation { lines: [], unassigned: many, rejected })
     == "0 of 0 species flagged, 1000 weighings unassigned, 1000 rejected, 1000 not weighed again.\n"
 }
@@ -88,11 +89,8 @@ type CodeSizes = List<(CodeSize, CodeSize)> where it.size <= 5
 // Every table gets 100 ordinary rows, and one more for each species and form that's drawn.
 test "a report grows only in step with what it lists" (drawn: CodeSizes) {
   sizes = List.filled(100, (CodeSize(3), CodeSize(6))) + drawn
-  weighings: List<Weighing> = sizes.map(((species, form)) => Weighing(Reading {
-    ..reading(2, 1, true),
-    species: "S".repeat(species),
-    form: "f".repeat(form),
-  }))
+  weighings: List<Weighing> =
+    sizes.map(((species, form)) => { Weighing(stable("S".repeat(species), "f".repeat(form), 1)) })
 
   lines = weighings.map(weighing => {
     SpeciesLine {

@@ -1,4 +1,5 @@
 // These tests call the real Rust library.
+import ./readings { stable, unstable }
 
 fn weigh_mixed(landing: Str = "L-1", tare: Tare = 0) -> Weighed {
   weigh_landing(grants.readable("testdata/sessions/mixed.txt"), landing, tare)
@@ -6,35 +7,12 @@ fn weigh_mixed(landing: Str = "L-1", tare: Tare = 0) -> Weighed {
 
 test "unstable and negative weighings are rejected, and the session goes on" {
   weighed = weigh_mixed()
-  expect weighed.accepted == [
-    Reading {
-      line: 2,
-      species: "COD",
-      form: "gutted",
-      grams: 1000,
-      shown_grams: 1000,
-      is_stable: true,
-    },
-    Reading { line: 5, species: "HAD", form: "whole", grams: 0, shown_grams: 0, is_stable: true },
-  ]
+  expect weighed.accepted
+    == [stable("COD", "gutted", 1000, line: 2), stable("HAD", "whole", 0, line: 5)]
   expect weighed.rejected == [
-    Reading {
-      line: 3,
-      species: "COD",
-      form: "gutted",
-      grams: 990,
-      shown_grams: 990,
-      is_stable: false,
-    },
-    Reading { line: 6, species: "HAD", form: "whole", grams: -1, shown_grams: -1, is_stable: true },
-    Reading {
-      line: 7,
-      species: "POK",
-      form: "headed",
-      grams: -5,
-      shown_grams: -5,
-      is_stable: false,
-    },
+    unstable("COD", "gutted", 990, line: 3),
+    stable("HAD", "whole", -1, line: 6),
+    unstable("POK", "headed", -5, line: 7),
   ]
 }
 
@@ -64,15 +42,7 @@ test "two boxes that weigh the same are both kept" {
   Scale.next.answer_next(:ok(:accepted(shown)))
   Scale.next.answer_next(:ok(:closed))
 
-  box = Reading {
-    line: 2,
-    species: "COD",
-    form: "gutted",
-    grams: 25_000,
-    shown_grams: 25_000,
-    is_stable: true,
-  }
-
+  box = stable("COD", "gutted", 25_000, line: 2)
   expect weigh_mixed() == Weighed { accepted: [box, box], rejected: [] }
 }
 
