@@ -1,22 +1,14 @@
 #!/bin/sh
 # Runs the built program, $PROGRAM, on a day's folder with odd entries. It starts in an empty folder.
 set -eu
+. "$(dirname "$0")/helpers.sh"
 
 printf 'landing,species,live_kg\nL-1,COD,1\nL-2,COD,1\n' > logbook.csv
 printf 'species,form,factor\n' > factors.csv
 
-# Ranks the folder $2, saves what's printed in out and err, and expects the code $1.
-expect_exit() {
-  code=0
-  timeout 60 "$PROGRAM" --day "$2" --logbook logbook.csv --factors factors.csv --tolerance 10 \
-    > out 2> err || code=$?
-  [ "$code" = "$1" ] || { echo "expected exit code $1, but got $code: $(cat err)"; exit 1; }
-}
-
-expect_no_report() {
-  expect_exit 2 "$1"
-  grep -qF -- "$2" err || { echo "expected '$2', but got: $(cat err)"; exit 1; }
-  [ ! -s out ] || { echo "a refused day printed: $(cat out)"; exit 1; }
+# Ranks the folder $1.
+rank() {
+  timeout 60 "$PROGRAM" --day "$1" --logbook logbook.csv --factors factors.csv --tolerance 10
 }
 
 # Links and pipes aren't read, so L-1 has one session, L-2 has none, and nothing waits for a writer.
@@ -67,14 +59,14 @@ END
 # The folder itself may be named through a link.
 ln -s day today
 for folder in day day/ today; do
-  expect_exit 1 "$folder"
+  expect_exit 1 rank "$folder"
   diff expected out
 done
 
-expect_no_report missing 'missing: no such file or folder'
-expect_no_report elsewhere "elsewhere: it isn't a folder"
-expect_no_report day/pipe "day/pipe: it isn't a folder"
-expect_no_report "$(printf 'day\377')" 'has to be UTF-8'
+expect_refusal 'missing: no such file or folder' rank missing
+expect_refusal "elsewhere: it isn't a folder" rank elsewhere
+expect_refusal "day/pipe: it isn't a folder" rank day/pipe
+expect_refusal 'has to be UTF-8' rank "$(printf 'day\377')"
 
 # A name that isn't UTF-8 is read like any other, and sorted by its own bytes. A Mac can't have one.
 printf 'landing,species,live_kg\n' > logbook.csv
@@ -82,19 +74,19 @@ mkdir bytes
 if touch "$(printf 'bytes/\200')" 2> /dev/null; then
   printf 'OPEN L-1\n' > "$(printf 'bytes/\200')"
   printf 'OPEN L-2\n' > "$(printf 'bytes/\303\251')"
-  expect_exit 1 bytes
+  expect_exit 1 rank bytes
   order=$(grep "wasn't closed" out | grep -o 'L-.' | tr -d '\n')
-  [ "$order" = L-1L-2 ] || { echo "expected L-1's file and then L-2's: $(cat out)"; exit 1; }
+  [ "$order" = L-1L-2 ] || fail "expected L-1's file and then L-2's: $(cat out)"
 fi
 
 # An empty day passes, unless its report is lost.
 mkdir empty
-expect_exit 0 empty
+expect_exit 0 rank empty
 printf "Day's landings, tolerance 10%%\n\n0 of 0 landings need attention, 0 files refused.\n" |
   diff - out
 if [ -c /dev/full ]; then
   ln -sf /dev/full out
-  expect_no_report empty 'the report is incomplete'
+  expect_refusal 'the report is incomplete' rank empty
   rm out
 fi
 
@@ -104,7 +96,7 @@ for number in $(seq 2000); do echo "OPEN L-$number" > "long/$number"; done
 printf 'OPEN %0100000d\n' 0 > long/name
 printf 'OPEN L-0\nST %0100000d whole 9223372036854775807 g\nST %0100000d whole 1 g\nCLOSE\n' 0 0 \
   > long/reason
-expect_exit 1 long
+expect_exit 1 rank long
 size=$(wc -c < out)
-[ "$size" -lt 1000000 ] || { echo "a day of 330 kB gave a report of $size bytes"; exit 1; }
-grep -q '^reason  L-0      the total weight of 0' out || { echo "a long reason is out of line"; exit 1; }
+[ "$size" -lt 1000000 ] || fail "a day of 330 kB gave a report of $size bytes"
+grep -q '^reason  L-0      the total weight of 0' out || fail "a long reason is out of line"

@@ -9,16 +9,16 @@ import time
 from collections import Counter
 from fractions import Fraction
 
+from helpers import kilograms, write
+
 FACTORS = {("COD", "gutted"): "1.17", ("HAD", "gutted"): "1.5"}
 MOST = 2**63 - 1
 UNCLOSED = "the session wasn't closed, so weighings may be missing"
 HEADINGS = "Landing,File,Logbook kg,Landed kg,In doubt kg,Worst species,Gap kg,Result".split(",")
 
 
-def kilograms(grams):
-    if grams is None:
-        return "-"
-    return f"{'-' if grams < 0 else ''}{abs(grams) // 1000}.{abs(grams) % 1000:03}"
+def weight_cell(grams):
+    return "-" if grams is None else kilograms(grams)
 
 
 def weigh(readings, tare):
@@ -50,7 +50,7 @@ def model_landing(estimates, files, tolerance, tare):
     total = sum(declared.values()) if estimates else None
 
     def row(result, file="-", landed=None, doubt=None, worst="-", gap=None, refusal=None):
-        cells = [file, *map(kilograms, [total, landed, doubt]), worst, kilograms(gap), result]
+        cells = [file, *map(weight_cell, [total, landed, doubt]), worst, weight_cell(gap), result]
         return cells, doubt, refusal
 
     if not files:
@@ -110,11 +110,6 @@ def model(landings, strays, tolerance, tare):
     files = "1 file" if len(refused) == 1 else f"{len(refused)} files"
     sections.append(f"{not_ok} of {len(rows)} landings need attention, {files} refused.\n")
     return int(bool(not_ok or refused)), "\n".join(sections), {row[0]: row for row in rows}
-
-
-def write(name, lines):
-    with open(name, "w") as file:
-        file.writelines(f"{line}\n" for line in lines)
 
 
 def run(*arguments, tolerance, tare):

@@ -6,14 +6,12 @@ import random
 import subprocess
 from fractions import Fraction
 
+from helpers import kilograms, write
+
 FORMS = ["whole", "gutted", "headed", "filleted"]
 
 # Each of these is easy to take for L-1.
 OTHER_LANDINGS = ["L-2", "l-1", "L-10", "L-", "L-01", "XL-1", "L- 1", "L-1 B"]
-
-
-def kilograms(grams):
-    return f"{'-' if grams < 0 else ''}{abs(grams) // 1000}.{abs(grams) % 1000:03}"
 
 
 def model(estimates, factors, shown, tolerance, tare):
@@ -73,11 +71,6 @@ def model(estimates, factors, shown, tolerance, tare):
         f"{len(unassigned)} {noun} unassigned, {len(rejected)} rejected{ending}."
     )
     return int(bool(flagged or unassigned or not_weighed_again)), [line.split() for line in report]
-
-
-def write(name, lines):
-    with open(name, "w") as file:
-        file.writelines(f"{line}\n" for line in lines)
 
 
 def logbook_of_trips(rng, estimates, codes):

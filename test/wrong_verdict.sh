@@ -3,6 +3,7 @@
 # weighing. A Stet test can't give such an answer, so this builds a copy of the program whose
 # library reverses its verdict on the species WRONG. It starts in an empty folder.
 set -eu
+. "$(dirname "$0")/helpers.sh"
 
 project=$(dirname "$0")/..
 cp -R "$project/src" "$project/package.stet" "$project/Cargo.toml" .
@@ -24,26 +25,23 @@ stet build -o misjudging
 printf 'species,live_kg\n' > logbook.csv
 printf 'species,form,factor\n' > factors.csv
 
-# Weighs $1 after a good weighing, saves what's printed in out and err, and expects the code $2.
-expect_exit() {
+# Weighs $1 after a good weighing.
+weigh() {
   printf 'OPEN L-1\nST COD whole 1000 g\n%s g\nCLOSE\n' "$1" > session
-  code=0
-  ./misjudging L-1 --logbook logbook.csv --factors factors.csv --scale session --tolerance 10 \
-    > out 2> err || code=$?
-  [ "$code" = "$2" ] || { echo "$1: expected exit code $2, but got $code: $(cat err)"; exit 1; }
+  ./misjudging L-1 --logbook logbook.csv --factors factors.csv --scale session --tolerance 10
 }
 
 for status in ST US; do
   for grams in -9223372036854775808 -1 0 1 9223372036854775807; do
     # The right verdict gets through, and the undeclared cod is flagged.
-    expect_exit "$status HAD whole $grams" 1
+    expect_exit 1 weigh "$status HAD whole $grams"
 
     wrong="$status WRONG whole $grams"
-    expect_exit "$wrong" 101
-    [ ! -s out ] || { echo "$wrong: a report was printed: $(cat out)"; exit 1; }
+    expect_exit 101 weigh "$wrong"
+    expect_no_report
 
     # The type Weighing would stop some of these later on, which would hide a loosened claim.
     head -n 1 err | grep -qF 'at src/scale.stet:' ||
-      { echo "$wrong: it wasn't stopped as it arrived: $(cat err)"; exit 1; }
+      fail "$wrong: it wasn't stopped as it arrived: $(cat err)"
   done
 done
