@@ -88,33 +88,6 @@ timeout 30 sh -c "{ printf 'OPEN L-1\nCLOSE\n'; sleep 1; printf 'ST COD whole 5 
 expect_refusal "line 3: there's more after" reconcile live
 wait
 
-# Of two runs on one pipe, one gets the whole session, and the other takes nothing from it.
-printf 'species,live_kg\nCOD,100\n' > cod.csv
-for run in 1 2; do
-  (
-    code=0
-    timeout 30 "$PROGRAM" L-1 --logbook cod.csv --factors factors.csv --scale live --tolerance 10 \
-      > "out$run" 2> "err$run" || code=$?
-    mv "out$run" "out.$code"
-    mv "err$run" "err.$code"
-    touch ended
-  ) &
-done
-timeout 30 sh -c "{
-  for line in 'OPEN L-1' 'ST BFT whole 300000 g' 'ST COD whole 100000 g'; do
-    sleep 1
-    echo \"\$line\"
-  done
-  until [ -e ended ]; do sleep 1; done
-  echo CLOSE
-} > live" &
-wait
-[ ! -e out.0 ] || fail "a landing passed on part of its session: $(cat out.0)"
-expect_text out.1 'BFT              1       0.000    300.000  -300.000      30.000  FLAGGED'
-expect_text out.1 '1 of 2 species flagged'
-expect_text err.2 'already being read'
-[ ! -s out.2 ] || fail "a refused run printed: $(cat out.2)"
-
 # A session that's cut off at any byte gives no report.
 printf 'OPEN L-1\nST COD gutted 1000 g\n\nUS COD whole -5 g\nCLOSE' > whole
 expect_exit 0 reconcile whole

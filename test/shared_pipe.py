@@ -4,8 +4,12 @@ import os
 import random
 import signal
 import subprocess
+import tempfile
 import time
 from concurrent.futures import ProcessPoolExecutor
+from pathlib import Path
+
+from helpers import write
 
 PATIENCE = 30  # seconds, which only a run that's stuck should need
 TOP = os.getcwd()
@@ -29,9 +33,8 @@ def expect_turned_away(run):
     assert (report, code) == (b"", 2) and b"already being read" in message, (run.args, message)
 
 
-def start_reader(count):
-    """Starts several runs at once, and returns the one that has the pipe."""
-    runs = [start() for _ in range(count)]
+def sole_reader(runs):
+    """Expects all but one of the runs to be turned away, and returns the one that has the pipe."""
     deadline = time.monotonic() + PATIENCE
     while len(waiting := [run for run in runs if run.poll() is None]) > 1:
         assert time.monotonic() < deadline, f"{len(waiting)} runs are reading one pipe"
@@ -63,15 +66,10 @@ def draw_session(rng):
     return "".join(["OPEN L-1\n", *weighings, "CLOSE\n"]).encode()
 
 
-def write(name, contents):
-    with open(name, "wb") as file:
-        file.write(contents)
-
-
-def check(seed):
+def check_drawn_runs(seed):
     rng = random.Random(seed)
     session = draw_session(rng)
-    write("session", session)
+    Path("session").write_bytes(session)
 
     # Any number of runs can read a plain file at once.
     alone, *others = map(outcome, [start(scale="session") for _ in range(3)])
@@ -79,12 +77,12 @@ def check(seed):
 
     # A run that has ended blocks nobody, however it ended.
     if ending := rng.choice([None, signal.SIGKILL, signal.SIGTERM]):
-        earlier = start_reader(2)
+        earlier = sole_reader([start(), start()])
         earlier.send_signal(ending)
         earlier.wait()
 
     # Others come before the scale has opened the pipe, at any byte of the session, and after CLOSE.
-    reader = start_reader(rng.randint(2, 4))
+    reader = sole_reader([start() for _ in range(rng.randint(2, 4))])
     intrude(rng)
     cuts = sorted(rng.choices(range(len(session)), k=3))
     with open("live", "wb") as scale:
@@ -95,16 +93,33 @@ def check(seed):
     assert outcome(reader) == alone, f"seed {seed}"
 
 
-def check_in_own_folder(seed):
-    os.mkdir(f"{TOP}/{seed}")
-    os.chdir(f"{TOP}/{seed}")
-    write("logbook.csv", b"landing,species,live_kg\nL-1,COD,100\nL-2,COD,100\n")
-    write("factors.csv", b"species,form,factor\n")
+def check_slow_scale():
+    """The scale and two runs all start at once, and the scale pauses before each line."""
+    runs = [start(), start()]
+    signal.alarm(2 * PATIENCE)  # Opening the pipe would wait forever if neither run did.
+    with open("live", "w") as scale:
+        signal.alarm(0)
+        for line in ["OPEN L-1", "ST BFT whole 300000 g", "ST COD whole 100000 g"]:
+            time.sleep(1)
+            print(line, file=scale, flush=True)
+        reader = sole_reader(runs)
+        print("CLOSE", file=scale)
+
+    report, message, code = outcome(reader)
+    assert code == 1, (code, report, message)
+    assert b"BFT              1       0.000    300.000  -300.000      30.000  FLAGGED" in report
+    assert b"1 of 2 species flagged" in report
+
+
+def in_own_folder(check, *arguments):
+    os.chdir(tempfile.mkdtemp(dir=TOP))
+    write("logbook.csv", ["landing,species,live_kg", "L-1,COD,100", "L-2,COD,100"])
+    write("factors.csv", ["species,form,factor"])
     os.mkfifo("live")
     os.symlink("live", "link")
     os.link("live", "alias")
     try:
-        check(seed)
+        check(*arguments)
     finally:
         for run in started:
             run.kill()
@@ -113,4 +128,7 @@ def check_in_own_folder(seed):
 # These run side by side, since one pipe's run mustn't keep another's out.
 if __name__ == "__main__":
     with ProcessPoolExecutor(8) as pool:
-        list(pool.map(check_in_own_folder, range(40)))
+        checks = [pool.submit(in_own_folder, check_slow_scale)]
+        checks += [pool.submit(in_own_folder, check_drawn_runs, seed) for seed in range(40)]
+        for check in checks:
+            check.result()
