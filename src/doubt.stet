@@ -13,7 +13,7 @@ fn left_out(reconciliation: Reconciliation) -> List<LeftOut> {
 
   var weights = List<LeftOut>()
   for weighing in reconciliation.unassigned {
-    weights.push(LeftOut { species: weighing.species, grams: weighing.grams })
+    weights.push(LeftOut { species: weighing.species, grams: weighing.product_grams })
   }
 
   for rejection in reconciliation.rejected {
@@ -21,7 +21,12 @@ fn left_out(reconciliation: Reconciliation) -> List<LeftOut> {
 
     // What's no heavier than a box may have been weighed without one.
     reading = rejection.reading
-    grams = if reading.grams > 0 { reading.grams } else { i128(reading.shown_grams) }
+    grams = if reading.product_grams > 0 {
+      reading.product_grams
+    } else {
+      i128(reading.shown_grams)
+    }
+
     weights.push(LeftOut { species: reading.species, grams })
   }
 
@@ -35,15 +40,19 @@ spec fn weight_of(species: Text, weights: [LeftOut]) -> Int {
 spec fn unsettled_weight(rejection: Rejection) -> Int {
   if rejection.is_settled {
     0
-  } else if rejection.reading.grams <= 0 {
+  } else if rejection.reading.product_grams <= 0 {
     rejection.reading.shown_grams
   } else {
-    rejection.reading.grams
+    rejection.reading.product_grams
   }
 }
 
 spec fn uncounted_for(species: Text, reconciliation: Reconciliation) -> Int {
-  reconciliation.unassigned.sum(each => if each.species == species { each.grams } else { 0 })
+  reconciliation.unassigned.sum(each => if each.species == species {
+    each.product_grams
+  } else {
+    0
+  })
     + reconciliation.rejected.sum(each => {
       if each.reading.species == species { unsettled_weight(each) } else { 0 }
     })
@@ -52,7 +61,7 @@ spec fn uncounted_for(species: Text, reconciliation: Reconciliation) -> Int {
 // The weight of the weighings that are unassigned or not weighed again.
 pub fn uncounted(reconciliation: Reconciliation) -> i128 {
   claim result
-    == reconciliation.unassigned.sum(weighing => weighing.grams)
+    == reconciliation.unassigned.sum(weighing => weighing.product_grams)
       + reconciliation.rejected.sum(rejection => unsettled_weight(rejection))
 
   left_out(reconciliation).sum(weight => weight.grams)

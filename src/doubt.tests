@@ -38,8 +38,8 @@ test "what's unassigned or not weighed again is in doubt, whether or not its spe
 }
 
 test "a weighing that's no heavier than its box is in doubt by all that the scale showed" {
-  (grams, in_doubt) = each((1, 1), (0, 40), (-39, 1))
-  reading = Reading { ..unstable("BFT", "whole", grams + 40), grams }
+  (product_grams, in_doubt) = each((1, 1), (0, 40), (-39, 1))
+  reading = Reading { ..unstable("BFT", "whole", product_grams + 40), product_grams }
   rejected = [Rejection { reading, is_settled: false }]
   expect by_species(Reconciliation { lines: [], unassigned: [], rejected }) == in_doubt
 }

@@ -147,7 +147,7 @@ fn run_landing(options: Options, name: Text, scale: Path) -> Bool {
       and last session.weigh_landing returned weighed
       and (every weighing in weighed.accepted { has_line(weighing.species, reconciled) })
       and every reading in weighed.rejected {
-        if reading.grams + options.tare.units > 0 { has_line(reading.species, reconciled) }
+        if reading.shown_grams > 0 { has_line(reading.species, reconciled) }
       }
   }
 

@@ -2,7 +2,7 @@
 import ./session { Reading }
 
 pub fn stable(species: Text, form: Text, grams: Int, line: Int = 2) -> Reading {
-  Reading { line, species, form, grams, shown_grams: grams, is_stable: true }
+  Reading { line, species, form, product_grams: grams, shown_grams: grams, is_stable: true }
 }
 
 pub fn unstable(species: Text, form: Text, grams: Int, line: Int = 2) -> Reading {

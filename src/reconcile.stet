@@ -47,7 +47,7 @@ spec fn declared_for(species: Text, estimates: [Estimate]) -> Int {
 spec fn landed_for(species: Text, weighings: [Weighing], factors: Factors) -> Int {
   weighings.sum(weighing => {
     if weighing.species == species and factors.find(species, weighing.form) is some(factor) {
-      exact_live_weight(weighing.grams, factor)
+      exact_live_weight(weighing.product_grams, factor)
     } else {
       0
     }
@@ -257,7 +257,7 @@ fn add_weighings(
       continue
     }
 
-    live = weights.live_weight(Int(weighing.grams), factor)
+    live = weights.live_weight(Int(weighing.product_grams), factor)
       else fail TooHeavy { species: weighing.species }
     edit totals = by_species.get_or_insert(weighing.species, Totals {})
     totals.landed = totals.landed.checked_add(live) else fail TooHeavy { species: weighing.species }
@@ -339,7 +339,7 @@ spec fn share_of(species: Text, shown: ScaleReading, factors: Factors, tare: Tar
   if session.is_good(shown, tare)
       and codes.species(shown.species) == species
       and factors.find(species, codes.form(shown.form)) is some(factor) {
-    exact_live_weight(shown.grams - tare.units, factor)
+    exact_live_weight(shown.shown_grams - tare.units, factor)
   } else {
     0
   }

@@ -12,7 +12,7 @@ pub spec fn is_settled(rejected: Reading, accepted: [Weighing]) -> Bool {
       weighing.line > rejected.line
         and weighing.species == rejected.species
         and weighing.form == rejected.form
-        and weighing.grams > 0
+        and weighing.product_grams > 0
     })
 }
 
@@ -40,20 +40,22 @@ pub fn mark(rejected: [Reading], accepted: [Weighing]) -> List<Rejection> {
 // The last line on which each species and form had an accepted weight of more than zero.
 fn last_line_by_product(accepted: [Weighing]) -> Map<(Text, Text), Int> {
   claim every weighing in accepted {
-    if weighing.grams > 0 {
+    if weighing.product_grams > 0 {
       result.get((weighing.species, weighing.form)) is some(last) and last >= weighing.line
     }
   }
 
   claim every product, last in result {
     any weighing in accepted {
-      weighing.grams > 0 and (weighing.species, weighing.form) == product and weighing.line == last
+      weighing.product_grams > 0
+        and (weighing.species, weighing.form) == product
+        and weighing.line == last
     }
   }
 
   var last_lines = Map<(Text, Text), Int>()
   for weighing in accepted {
-    if weighing.grams == 0 { continue }
+    if weighing.product_grams == 0 { continue }
     edit last = last_lines.get_or_insert((weighing.species, weighing.form), weighing.line)
     last = max(last, weighing.line)
   }

@@ -31,8 +31,8 @@ test "only a weight of more than zero has to be weighed again" {
 }
 
 test "one that's no heavier than its box is settled like any other, unless it's stable" {
-  light = Reading { ..unstable(2), grams: each(-39, 0) }
+  light = Reading { ..unstable(2), product_grams: each(-39, 0) }
   expect settled([light], []) == [false]
   expect settled([light], [stable(3)]) == [true]
-  expect settled([Reading { ..light, grams: -39, is_stable: true }], [stable(3)]) == [false]
+  expect settled([Reading { ..light, product_grams: -39, is_stable: true }], [stable(3)]) == [false]
 }

@@ -148,7 +148,7 @@ fn rejection_reason(rejection: Rejection) -> Text {
   reading = rejection.reading
   fault = if reading.is_stable {
     "negative"
-  } else if reading.grams < 0 {
+  } else if reading.product_grams < 0 {
     "unstable and negative"
   } else {
     "unstable"
@@ -163,7 +163,7 @@ fn readings_table(title: Str, take rows: List<List<Text>>) -> Text {
 }
 
 fn reading_row(reading: Reading, reason: Str) -> List<Text> {
-  ["{reading.line}", reading.species, reading.form, kilograms(reading.grams), reason]
+  ["{reading.line}", reading.species, reading.form, kilograms(reading.product_grams), reason]
 }
 
 // No figure is this long, and nor is any real code.

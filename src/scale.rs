@@ -80,11 +80,11 @@ impl Session {
 
         match words(&line)[..] {
             ["CLOSE"] => self.close(),
-            [status @ ("ST" | "US"), species, form, grams, "g"] => Ok(judge(ScaleReading {
+            [status @ ("ST" | "US"), species, form, shown, "g"] => Ok(judge(ScaleReading {
                 line: self.line_number,
                 species: species.into(),
                 form: form.into(),
-                grams: grams.parse().map_err(|_| {
+                shown_grams: shown.parse().map_err(|_| {
                     self.invalid("the weight must be a whole number of grams that fits in 64 bits")
                 })?,
                 is_stable: status == "ST",
@@ -208,7 +208,7 @@ unsafe extern "C" {
 }
 
 fn judge(reading: ScaleReading) -> Arrival {
-    if reading.is_stable && reading.grams >= 0 {
+    if reading.is_stable && reading.shown_grams >= 0 {
         Arrival::Accepted(reading)
     } else {
         Arrival::Rejected(reading)

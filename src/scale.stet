@@ -2,7 +2,7 @@
 import grants
 
 // One weighing as the scale reports it. `line` is its place in the session's output.
-pub data ScaleReading { line: Int, species: Text, form: Text, grams: Int, is_stable: Bool }
+pub data ScaleReading { line: Int, species: Text, form: Text, shown_grams: Int, is_stable: Bool }
 
 pub type Arrival = accepted(ScaleReading) | rejected(ScaleReading) | closed
 
@@ -28,8 +28,10 @@ pub port Scale {
   // Nothing is proved about Rust, so its verdict on each weighing is checked here as it arrives.
   // An answer that breaks either claim is a bug in the library, and stops the program.
   Session.next(edit self) within forever -> ok(Arrival) | failed(ScaleError)
-    guarded claim if result is :ok(:accepted(reading)) { reading.is_stable and reading.grams >= 0 }
+    guarded claim if result is :ok(:accepted(reading)) {
+      reading.is_stable and reading.shown_grams >= 0
+    }
     guarded claim if result is :ok(:rejected(reading)) {
-      not reading.is_stable or reading.grams < 0
+      not reading.is_stable or reading.shown_grams < 0
     }
 }

@@ -16,13 +16,13 @@ pub data Reading {
   line: Int,
   species: Text,
   form: Text,
-  grams: ProductGrams,
-  shown_grams: Int,  // what the scale showed, before the tare came off
+  shown_grams: Int,             // what the scale showed
+  product_grams: ProductGrams,  // that weight, less the tare
   is_stable: Bool,
 }
 
 // Only these can be added to a total.
-pub type Weighing = Reading where it.is_stable and it.grams >= 0
+pub type Weighing = Reading where it.is_stable and it.product_grams >= 0
 
 pub data Weighed { accepted: List<Weighing>, rejected: List<Reading> }
 
@@ -50,7 +50,7 @@ spec fn reading_from(call: CallOf<Scale.next>) -> ScaleReading? {
 }
 
 pub spec fn is_good(reading: ScaleReading, tare: Tare) -> Bool {
-  reading.is_stable and reading.grams - tare.units >= 0
+  reading.is_stable and reading.shown_grams - tare.units >= 0
 }
 
 // `kept` is `given`, one for one, with nothing changed but the tare and the codes' spelling.
@@ -59,8 +59,8 @@ pub spec fn are_kept_as(given: [ScaleReading], kept: [Reading], tare: Tare) -> B
     kept[i].line == given[i].line
       and kept[i].species == codes.species(given[i].species)
       and kept[i].form == codes.form(given[i].form)
-      and kept[i].grams == given[i].grams - tare.units
-      and kept[i].shown_grams == given[i].grams
+      and kept[i].product_grams == given[i].shown_grams - tare.units
+      and kept[i].shown_grams == given[i].shown_grams
       and kept[i].is_stable == given[i].is_stable
   }
 }
@@ -86,11 +86,6 @@ pub fn weigh_landing(output: grants.Readable, landing: Str, tare: Tare) -> Weigh
   claim before take_weighings(_, used) { used == tare }
   claim never uses Scale.next except [take_weighings]
   claim if succeeds { last take_weighings returned taken and result == taken }
-
-  // A rejected weighing's two weights differ by just the tare.
-  claim if succeeds {
-    every reading in result.rejected { reading.shown_grams == reading.grams + tare.units }
-  }
 
   var session = match Session.open(output, landing) {
     :ok(opened) => opened
@@ -154,22 +149,18 @@ fn take_weighings(edit session: Session, tare: Tare) -> Weighed {
   // Each is kept once, in order and less the tare, and is accepted exactly if it's good.
   claim if succeeds { is_taken_from(arrived(), result, tare) }
 
-  // No good weighing is rejected.
-  claim if succeeds {
-    every reading in result.rejected { not reading.is_stable or reading.grams < 0 }
-  }
-
   var weighed = Weighed { accepted: [], rejected: [] }
   loop {
     invariant weighed.accepted.size + weighed.rejected.size == Scale.next.calls.size
     invariant is_taken_from(arrived(), weighed, tare)
 
     match session.next() {
-      :ok(:accepted(shown)) if shown.grams >= tare.units =>
-        weighed.accepted.push(without_box(shown, tare))
+      :ok(:accepted(reading)) if reading.shown_grams >= tare.units =>
+        weighed.accepted.push(without_box(reading, tare))
 
       // The library doesn't know the tare, so it accepts a weighing that's lighter than its box.
-      :ok(:accepted(shown) | :rejected(shown)) => weighed.rejected.push(without_box(shown, tare))
+      :ok(:accepted(reading) | :rejected(reading)) =>
+        weighed.rejected.push(without_box(reading, tare))
       :ok(:closed) => return weighed
       :failed(error) => fail error
       :malformed => fail broken_answer()
@@ -178,14 +169,14 @@ fn take_weighings(edit session: Session, tare: Tare) -> Weighed {
   }
 }
 
-fn without_box(shown: ScaleReading, tare: Tare) -> Reading {
+fn without_box(reading: ScaleReading, tare: Tare) -> Reading {
   Reading {
-    line: shown.line,
-    species: codes.species(shown.species),
-    form: codes.form(shown.form),
-    grams: i128(shown.grams) - tare.units,
-    shown_grams: shown.grams,
-    is_stable: shown.is_stable,
+    line: reading.line,
+    species: codes.species(reading.species),
+    form: codes.form(reading.form),
+    shown_grams: reading.shown_grams,
+    product_grams: i128(reading.shown_grams) - tare.units,
+    is_stable: reading.is_stable,
   }
 }
 

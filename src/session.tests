@@ -18,26 +18,41 @@ test "unstable and negative weighings are rejected, and the session goes on" {
 
 test "the tare comes off every weighing, and one that's lighter than its box is rejected" {
   weighed = weigh_mixed(tare: 0.25)
-  expect weighed.accepted.map(reading => (reading.line, reading.grams)) == [(2, 750)]
-  expect weighed.rejected.map(reading => (reading.line, reading.grams))
+  expect weighed.accepted.map(reading => (reading.line, reading.product_grams)) == [(2, 750)]
+  expect weighed.rejected.map(reading => (reading.line, reading.product_grams))
     == [(3, 740), (5, -250), (6, -251), (7, -255)]
 }
 
 test "an empty box is accepted, and a gram less isn't" {
-  expect weigh_mixed(tare: 1).accepted.map(reading => reading.grams) == [0]
+  expect weigh_mixed(tare: 1).accepted.map(reading => reading.product_grams) == [0]
   expect weigh_mixed(tare: 1.001).accepted == []
 }
 
 test "the largest tare comes off the lowest weight exactly" {
   lowest = Int.min_value()
-  shown = ScaleReading { line: 2, species: "COD", form: "whole", grams: lowest, is_stable: true }
+  shown = ScaleReading {
+    line: 2,
+    species: "COD",
+    form: "whole",
+    shown_grams: lowest,
+    is_stable: true,
+  }
+
   Scale.next.answer_next(:ok(:rejected(shown)))
   Scale.next.answer_next(:ok(:closed))
-  expect weigh_mixed(tare: 9223372036854775.807).rejected[0].grams == i128(lowest) - Int.max_value()
+  expect weigh_mixed(tare: 9223372036854775.807).rejected[0].product_grams
+    == i128(lowest) - Int.max_value()
 }
 
 test "two boxes that weigh the same are both kept" {
-  shown = ScaleReading { line: 2, species: "COD", form: "gutted", grams: 25_000, is_stable: true }
+  shown = ScaleReading {
+    line: 2,
+    species: "COD",
+    form: "gutted",
+    shown_grams: 25_000,
+    is_stable: true,
+  }
+
   Scale.next.answer_next(:ok(:accepted(shown)))
   Scale.next.answer_next(:ok(:accepted(shown)))
   Scale.next.answer_next(:ok(:closed))
