@@ -7,12 +7,13 @@ import system
 import ./day { SessionFile }
 import ./day_report
 import ./factors
+import ./failures { Failure, misuse }
+import ./job_io { print_report, read_sheet, read_text, was_read_from }
 import ./logbook
 import ./reconcile { Reconciliation }
 import ./rejections
 import ./report
 import ./session { Weighed }
-import ./sheet
 import ./weights { Tare, Tolerance }
 
 // Compares a logbook's estimates with what crossed the dockside scale.
@@ -36,46 +37,6 @@ Options is cli.Cli {
   tare as "--tare KG"
 }
 
-type Failure { message: Text }
-
-// Reads a whole file, unless it's a pipe that another run is taking a session from.
-fn read_text(path: Path) -> Text {
-  claim before io.open(opened) { opened == path }
-  claim if succeeds {
-    last io.File.read_all returned bytes and result.bytes == bytes
-  }
-
-  claim if fails {
-    io.open failed _
-      or io.File.stat failed _
-      or io.File.lock failed _
-      or io.File.read_all failed _
-      or (last io.File.read_all returned bytes and bytes.utf8() is none)
-  }
-
-  file = io.open(path)
-
-  // This meets the lock in scale.rs. A file that Stet opens only to read can't have an exclusive
-  // one. Where pipes can't be locked at all, no run takes a session from one.
-  if file.stat().kind == :pipe {
-    file.lock(0s, shared: true) catch e {
-      if e.reason is :busy { fail Failure { message: "{path}: it's already being read" } }
-      if e.reason is not :unsupported { fail e }
-    }
-  }
-
-  file.read_all().into_text() else fail file.error(:not_utf8)
-}
-
-fn read_sheet<T: Owned>(file: cli.File, parse: fn(Str) -> T fails sheet.Invalid) -> T {
-  text = read_text(file.path()) catch io.Error(e) { fail Failure { message: "{e.unquoted()}" } }
-  parse(text) catch e { fail Failure { message: "{file.text()}: {e.message}" } }
-}
-
-fn print_report(text: Str) {
-  io.write_stdout(text) catch e { fail Failure { message: "the report is incomplete: {e}" } }
-}
-
 spec fn is_all_clear(reconciliation: Reconciliation, weighed: Weighed) -> Bool {
   reconciliation.unassigned.size == 0
     and (every line in reconciliation.lines { not line.is_flagged })
@@ -84,10 +45,6 @@ spec fn is_all_clear(reconciliation: Reconciliation, weighed: Weighed) -> Bool {
 
 spec fn has_line(species: Text, reconciliation: Reconciliation) -> Bool {
   reconciliation.lines.any(line => line.species == species)
-}
-
-spec fn was_read_from(file: cli.File, text: Str) -> Bool {
-  last read_text(path) returned contents and path == file.path() and contents == text
 }
 
 // Prints the report, and returns whether the landing needs attention.
@@ -165,7 +122,7 @@ fn run_landing(options: Options, name: Text, scale: Path) -> Bool {
   published = read_sheet(options.factors, text => factors.parse(text))
 
   weighed = session.weigh_landing(grants.readable(scale), name, options.tare) catch e {
-    fail Failure { message: "{scale}: {e.message}" }
+    fail failures.in_file("{scale}", e.message)
   }
 
   reconciliation = reconcile.reconcile(
@@ -233,7 +190,7 @@ fn run_day(options: Options, folder: Path) -> Bool {
 
   declared = read_sheet(options.logbook, text => logbook.parse_day(text))
   published = read_sheet(options.factors, text => factors.parse(text))
-  names = io.list_names(folder) catch e { fail Failure { message: "{e.unquoted()}" } }
+  names = io.list_names(folder) catch e { fail failures.unreadable(e) }
 
   files = read_sessions(grants.readable(folder), names, options.tare)
   ranked = day.rank(files, declared, published, options.tolerance)
@@ -310,8 +267,6 @@ fn run(options: Options) -> Bool {
   name = options.landing else fail misuse("too few arguments for LANDING: expected 1")
   run_landing(options, name, scale.path())
 }
-
-fn misuse(message: Str) -> Failure { Failure { message: "{message} (see --help)" } }
 
 fn is_utf8(argument: Str) -> Bool { system.raw_name_bytes(argument) == argument.bytes }
 
