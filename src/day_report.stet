@@ -1,7 +1,7 @@
 // The report that an officer chooses a day's inspections from.
 import ./day { Day, Refusal }
+import ./formatting { kilograms, lay_out, settings_text }
 import ./landing_row { Row }
-import ./report { kilograms, lay_out, settings_text }
 import ./weights { Tare, Tolerance }
 
 pub fn render(tolerance: Tolerance, tare: Tare, ranked: Day) -> Text {

@@ -1,6 +1,6 @@
-// The report that an officer reads.
+// One landing's report.
 import printf
-import unicode
+import ./formatting { kilograms, lay_out, settings_text, shows }
 import ./reconcile { Reconciliation, SpeciesLine }
 import ./rejections { Rejection }
 import ./session { Reading, Weighing }
@@ -52,12 +52,6 @@ pub fn render(
   sections.join("\n")
 }
 
-// How either report's first line ends.
-pub fn settings_text(tolerance: Tolerance, tare: Tare) -> Text {
-  ending = if tare == 0 { "" } else { ", tare {kilograms(tare.units)} kg" }
-  "tolerance {tolerance.text().without_trailing_zeros()}%{ending}"
-}
-
 fn species_table(lines: [SpeciesLine], tolerance: Tolerance) -> Text {
   // Below the headings, each line has one row, in order.
   claim last lay_out(rows, _) returned table
@@ -72,9 +66,6 @@ fn species_table(lines: [SpeciesLine], tolerance: Tolerance) -> Text {
 
   lay_out(rows, [:left, :right, :right, :right, :right, :right, :left])
 }
-
-// The cell is exactly this many grams, written in kilograms.
-spec fn shows(cell: Str, grams: Int) -> Bool { cell == fixed_point_text(grams, 3) }
 
 fn species_row(line: SpeciesLine, tolerance: Tolerance) -> List<Text> {
   spec gap = line.totals.estimated - line.totals.landed
@@ -166,54 +157,6 @@ fn reading_row(reading: Reading, reason: Str) -> List<Text> {
   ["{reading.line}", reading.species, reading.form, kilograms(reading.product_grams), reason]
 }
 
-// No figure is this long, and nor is any real code.
-const max_aligned_bytes = 64
-
-// The last cell may be any length. It's aligned left in every table, so nothing is padded to match.
-fn is_aligned(row: [Text]) -> Bool {
-  row.is_empty() or row[..row.size - 1].all(cell => cell.size <= max_aligned_bytes)
-}
-
-// One piece of text for each row, in order. An aligned row's is the next of `aligned_lines`, and
-// any other's is the library's layout of that row alone.
-spec fn laid_out(rows: [List<Text>], aligned_lines: [Str], alignments: [unicode.Align]) -> [u8] {
-  row = rows.last() else return []
-  above = rows[..rows.size - 1]
-  laid_out(above, aligned_lines, alignments)
-    + if is_aligned(row) {
-      (aligned_lines.get(above.count(each => is_aligned(each))) else "").bytes + "\n"
-    } else {
-      unicode.format_table([row], alignments).bytes
-    }
-}
-
-// A row with a very long cell is shown whole, but out of line with the others. Padding them all to
-// match it would make the report grow with the square of its inputs.
-pub fn lay_out(rows: [List<Text>], alignments: [unicode.Align]) -> Text {
-  claim result.bytes == laid_out(
-    rows,
-    unicode.format_table(rows.filter(row => is_aligned(row)), alignments).lines(),
-    alignments,
-  )
-
-  aligned = unicode.format_table(rows.filter(row => is_aligned(row)), alignments)
-  aligned_lines = aligned.lines()
-  var text = "", next = 0
-  for at, row in rows {
-    invariant next == rows[..at].count(each => is_aligned(each))
-    invariant text.bytes == laid_out(rows[..at], aligned_lines, alignments)
-
-    if is_aligned(row) {
-      text.add("{aligned_lines[next]}\n")
-      next += 1
-    } else {
-      text.add(unicode.format_table([row], alignments))
-    }
-  }
-
-  text
-}
-
 fn summary(reconciliation: Reconciliation) -> Text {
   flagged = reconciliation.lines.count(line => line.is_flagged)
   unassigned = reconciliation.unassigned.size
@@ -221,12 +164,4 @@ fn summary(reconciliation: Reconciliation) -> Text {
   unsettled = reconciliation.rejected.count(rejection => not rejection.is_settled)
   ending = if unsettled == 0 { "" } else { ", {unsettled} not weighed again" }
   "{flagged} of {reconciliation.lines.size} species flagged, {unassigned} {noun} unassigned, {reconciliation.rejected.size} rejected{ending}.\n"
-}
-
-// Shows every gram, so that a gap never looks to be within what's allowed when it isn't.
-pub fn kilograms(grams: i128) -> Text {
-  claim shows(result, grams)
-
-  size = if grams < 0 { -grams } else { grams }
-  "{if grams < 0 { "-" } else { "" }}{size / 1000}.{Int(size % 1000).zero_pad(3)}"
 }
