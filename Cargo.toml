@@ -6,6 +6,9 @@ edition = "2024"
 [lib]
 path = "src/scale.rs"
 
+# The build sees only the glue, and the library's other source files that are listed here.
+# files: src/pipe.rs
+
 [workspace]
 
 [dependencies]

@@ -35,7 +35,7 @@ pub fn read_text(path: Path) -> Text {
 
 // A pipe gives each byte to just one reader. So if the scale's pipe was named as a CSV file by
 // mistake, reading it would take weighings from the run that has the session. That run holds an
-// exclusive lock (see scale.rs), which this one fails to share.
+// exclusive lock (see pipe.rs), which this one fails to share.
 //
 // Stet only gives a reader a shared lock, so two runs that read a CSV file from one pipe aren't
 // kept apart. Where pipes can't be locked at all, no run takes a session from one.
