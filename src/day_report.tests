@@ -9,7 +9,7 @@ test "a report has a dash wherever there's nothing to show" {
     file: copy "b.txt".bytes,
     landed: 2000,
     in_doubt: 1500,
-    worst: SpeciesLine { species: "COD", totals, is_flagged: true, is_incomplete: false },
+    worst: SpeciesLine { species: "COD", totals, is_flagged: true, has_uncounted: false },
   }
 
   ranked = Day {

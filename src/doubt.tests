@@ -1,11 +1,12 @@
 import ./readings { stable, unstable }
-import ./reconcile { Totals }
+import ./reconcile { Totals, reconciliation_of }
+import ./rejections { Rejection }
 import ./session { Reading, Weighing }
 import ./weights { Grams }
 
 fn flagged(species: Text, estimated: Grams, landed: Grams) -> SpeciesLine {
   totals = Totals { estimated, landed }
-  SpeciesLine { species, totals, is_flagged: true, is_incomplete: false }
+  SpeciesLine { species, totals, is_flagged: true, has_uncounted: false }
 }
 
 fn within_tolerance(species: Text, estimated: Grams, landed: Grams) -> SpeciesLine {
@@ -19,11 +20,11 @@ fn rejection(species: Text, grams: Int, is_settled: Bool) -> Rejection {
 }
 
 fn doubt_of(lines: List<SpeciesLine>, unassigned: List<Weighing>) -> i128 {
-  by_species(Reconciliation { lines, unassigned, rejected: [] })
+  by_species(reconciliation_of(lines, unassigned))
 }
 
 test "what's unassigned or not weighed again is in doubt, whether or not its species has a line" {
-  reconciliation = Reconciliation {
+  reconciliation = reconciliation_of(
     lines: [within_tolerance("COD", 105, 100)],
     unassigned: [headed("COD", 1), headed("LIN", 20)],
     rejected: [
@@ -31,9 +32,9 @@ test "what's unassigned or not weighed again is in doubt, whether or not its spe
       rejection("COD", 4000, true),
       rejection("COD", -5, true),
     ],
-  }
+  )
 
-  expect uncounted(reconciliation) == 321
+  expect uncounted_grams(reconciliation) == 321
   expect by_species(reconciliation) == 321
 }
 
@@ -41,7 +42,7 @@ test "a weighing that's no heavier than its box is in doubt by all that the scal
   (product_grams, in_doubt) = each((1, 1), (0, 40), (-39, 1))
   reading = Reading { ..unstable("BFT", "whole", product_grams + 40), product_grams }
   rejected = [Rejection { reading, is_settled: false }]
-  expect by_species(Reconciliation { lines: [], unassigned: [], rejected }) == in_doubt
+  expect by_species(reconciliation_of(rejected: rejected)) == in_doubt
 }
 
 test "only the larger of a positive gap and its own species' uncounted weight counts" {

@@ -127,7 +127,7 @@ pub fn with_file(landing: Text, estimates: [Estimate], file: [u8], outcome: Outc
         })
       and result.in_doubt is some(weight)
       and weight == match result.verdict {
-        :no_logbook => ashore + doubt.uncounted(reconciliation)
+        :no_logbook => ashore + doubt.uncounted_grams(reconciliation)
         :ok => 0
         else => doubt.by_species(reconciliation)
       }
@@ -143,7 +143,7 @@ pub fn with_file(landing: Text, estimates: [Estimate], file: [u8], outcome: Outc
   landed = reconciliation.lines.sum(line => i128(line.totals.landed))
   row = Row { landing, verdict: :ok, declared, file: copy file, landed, in_doubt: 0 }
   if estimates.is_empty() {
-    Row { ..row, verdict: :no_logbook, in_doubt: landed + doubt.uncounted(reconciliation) }
+    Row { ..row, verdict: :no_logbook, in_doubt: landed + doubt.uncounted_grams(reconciliation) }
   } else if doubt.worst_species(reconciliation.lines) is some(worst) {
     Row { ..row, verdict: :flagged, in_doubt: doubt.by_species(reconciliation), worst }
   } else if reconciliation.needs_attention() {

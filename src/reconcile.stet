@@ -3,6 +3,7 @@ import ./factors { Factors }
 import ./logbook { Estimate }
 import ./rejections { Rejection }
 import ./session { Reading, Weighing }
+import ./uncounted
 import ./weights { Grams, Tolerance, exact_live_weight, exceeds_tolerance }
 
 // Both weights are live weights.
@@ -11,22 +12,21 @@ pub data Totals { estimated: Grams = 0, landed: Grams = 0, weighing_count: Size 
 // It's negative if more was landed than declared.
 pub fn Totals.gap(self) -> Int { @estimated - @landed }
 
-// A line is incomplete if some of its species crossed the dock, and isn't in its totals.
-pub data SpeciesLine { species: Text, totals: Totals, is_flagged: Bool, is_incomplete: Bool }
+// The totals leave out any uncounted weighing of the species.
+pub data SpeciesLine { species: Text, totals: Totals, is_flagged: Bool, has_uncounted: Bool }
 
 // The lines are in order of species, and the other two lists in order of arrival.
-pub data Reconciliation {
-  lines: List<SpeciesLine>,
-  unassigned: List<Weighing>,
-  rejected: List<Rejection>,
+pub type Reconciliation {
+  pub readonly lines: List<SpeciesLine>,
+  pub readonly unassigned: List<Weighing>,
+  pub readonly rejected: List<Rejection>,
+  pub readonly uncounted: Map<Text, i128>,  // in grams, by species
 }
+  claim uncounted.is_tally_of(@uncounted, @unassigned, @rejected)
 
-// A weighing that's unassigned or not weighed again needs an officer too, since it could hide any
-// amount of catch.
+// An uncounted weighing needs an officer too, since it could hide any amount of catch.
 pub fn Reconciliation.needs_attention(self) -> Bool {
-  @lines.any(line => line.is_flagged)
-    or not @unassigned.is_empty()
-    or @rejected.any(rejection => not rejection.is_settled)
+  @lines.any(line => line.is_flagged) or not @uncounted.is_empty()
 }
 
 // A species' total doesn't fit in an Int.
@@ -65,12 +65,6 @@ spec fn is_declared_or_landed(
 ) -> Bool {
   estimates.any(estimate => estimate.species == species)
     or count_for(species, weighings, factors) > 0
-}
-
-spec fn is_left_out(species: Text, unassigned: [Weighing], rejected: [Rejection]) -> Bool {
-  (any weighing in unassigned { weighing.species == species }) or any rejection in rejected {
-    rejection.reading.species == species and not rejection.is_settled
-  }
 }
 
 pub fn reconcile(
@@ -132,18 +126,17 @@ pub fn reconcile(
   // A rejected weighing is only listed. Any accepted one can settle it, even if that's unassigned.
   claim if succeeds { rejections.are_marked(result.rejected, rejected, weighings) }
 
-  // A line is incomplete exactly if its species has a weighing that's unassigned or not weighed
-  // again.
+  // A line says whether its species has a weighing that's unassigned or not weighed again.
   claim if succeeds {
     every line in result.lines {
-      line.is_incomplete == is_left_out(line.species, result.unassigned, result.rejected)
+      line.has_uncounted == uncounted.has_any_for(line.species, result.unassigned, result.rejected)
     }
   }
 
   // Any other line was judged on every accepted weighing of its species.
   claim if succeeds {
     every line in result.lines {
-      line.is_incomplete
+      line.has_uncounted
         or line.totals.weighing_count
           == weighings.count(weighing => weighing.species == line.species)
     }
@@ -157,8 +150,9 @@ pub fn reconcile(
   var by_species = total_estimates(estimates)
   unassigned = add_weighings(edit by_species, weighings, factors)
   marked = rejections.mark(rejected, weighings)
-  lines = species_lines(by_species, incomplete_species(unassigned, marked), tolerance)
-  Reconciliation { lines, unassigned, rejected: marked }
+  uncounted_grams = uncounted.by_species(unassigned, marked)
+  lines = species_lines(by_species, uncounted_grams, tolerance)
+  Reconciliation { lines, unassigned, rejected: marked, uncounted: uncounted_grams }
 }
 
 // What a species has so far, which is nothing if it has no entry.
@@ -265,23 +259,9 @@ fn add_weighings(
   unassigned
 }
 
-fn incomplete_species(unassigned: [Weighing], rejected: [Rejection]) -> Set<Text> {
-  claim every species: Text {
-    result.has(species) == is_left_out(species, unassigned, rejected)
-  }
-
-  var incomplete = Set<Text>()
-  for weighing in unassigned { incomplete.add(weighing.species) }
-  for rejection in rejected {
-    if not rejection.is_settled { incomplete.add(rejection.reading.species) }
-  }
-
-  incomplete
-}
-
 fn species_lines(
   by_species: Map<Text, Totals>,
-  incomplete: Set<Text>,
+  uncounted_grams: Map<Text, i128>,
   tolerance: Tolerance,
 ) -> List<SpeciesLine> {
   claim every species, _ in by_species { result.any(line => line.species == species) }
@@ -293,7 +273,7 @@ fn species_lines(
   claim every line in result {
     by_species.get(line.species) == line.totals
       and line.is_flagged == exceeds_tolerance(line.totals.estimated, line.totals.landed, tolerance)
-      and line.is_incomplete == incomplete.has(line.species)
+      and line.has_uncounted == uncounted_grams.has(line.species)
   }
 
   claim result.sum(line => line.totals.weighing_count) == counted(by_species)
@@ -302,7 +282,7 @@ fn species_lines(
     species,
     totals,
     is_flagged: weights.is_flagged(totals.estimated, totals.landed, tolerance),
-    is_incomplete: incomplete.has(species),
+    has_uncounted: uncounted_grams.has(species),
   })
 
   lines.sorted_by(line => line.species[..])

@@ -1,5 +1,19 @@
 import ./readings { stable, unstable }
 
+// Other modules' tests can't build one for themselves.
+pub fn reconciliation_of(
+  lines: [SpeciesLine] = [],
+  unassigned: [Weighing] = [],
+  rejected: [Rejection] = [],
+) -> Reconciliation {
+  Reconciliation {
+    lines,
+    unassigned,
+    rejected,
+    uncounted: uncounted.by_species(unassigned, rejected),
+  }
+}
+
 fn published() -> Factors {
   factors.parse("species,form,factor\nCOD,gutted,1.17\nCOD,headed,1.7\nHAD,gutted,1.5\n")
 }
@@ -15,7 +29,7 @@ fn line(
     species,
     totals: Totals { estimated, landed, weighing_count: count },
     is_flagged,
-    is_incomplete: false,
+    has_uncounted: false,
   }
 }
 
@@ -23,7 +37,7 @@ test "every form and every haul of a species goes on one line" {
   estimates = [Estimate { species: "COD", live: 2000 }, Estimate { species: "COD", live: 1500 }]
   weighings = ["whole", "gutted", "headed"].map(form => Weighing(stable("COD", form, 1000)))
   expect reconcile(estimates, weighings, [], published(), 10)
-    == Reconciliation { lines: [line("COD", 3500, 3870, 3, false)], unassigned: [], rejected: [] }
+    == reconciliation_of(lines: [line("COD", 3500, 3870, 3, false)])
 }
 
 test "a species that's only in the logbook, or only on the dock, is flagged" {
@@ -40,8 +54,7 @@ test "a species gets a line for a weight of zero, but not for a published factor
 
 test "a weighing with no factor is unassigned" {
   weighings: List<Weighing> = [stable("HAD", "headed", 10), stable("LIN", "gutted", 20)]
-  expect reconcile([], weighings, [], published(), 10)
-    == Reconciliation { lines: [], unassigned: copy weighings[..], rejected: [] }
+  expect reconcile([], weighings, [], published(), 10) == reconciliation_of(unassigned: weighings)
 }
 
 test "each weighing is rounded before it's added" {
@@ -76,16 +89,17 @@ test "a rejected weighing is in no total and gets no line, and an unassigned one
       Rejection { reading: tuna, is_settled: false },
       Rejection { reading: ling, is_settled: true },
     ],
+    uncounted: Map.of_pairs([("LIN", 20), ("BFT", 300)]),
   }
 }
 
-test "only its own unassigned or unsettled weighings make a line incomplete" {
+test "a line is only marked for its own species' uncounted weighings" {
   estimates = ["COD", "HAD", "POK"].map(species => Estimate { species, live: 5 })
   weighings: List<Weighing> = [stable("COD", "filleted", 0), stable("POK", "whole", 5)]
   rejected = ["HAD", "POK"].map(species => unstable(species, "whole", 9, line: 1))
   expect reconcile(estimates, weighings, rejected, published(), 100).lines == [
-    SpeciesLine { ..line("COD", 5, 0, 0, true), is_incomplete: true },
-    SpeciesLine { ..line("HAD", 5, 0, 0, true), is_incomplete: true },
+    SpeciesLine { ..line("COD", 5, 0, 0, true), has_uncounted: true },
+    SpeciesLine { ..line("HAD", 5, 0, 0, true), has_uncounted: true },
     line("POK", 5, 5, 1, false),
   ]
 }

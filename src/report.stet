@@ -80,8 +80,8 @@ fn species_row(line: SpeciesLine, tolerance: Tolerance) -> List<Text> {
     and shows(result[5], allowed)
 
   claim (result[6] == "FLAGGED") == line.is_flagged
-    and (result[6] == "INCOMPLETE") == (not line.is_flagged and line.is_incomplete)
-    and (result[6] == "ok") == (not line.is_flagged and not line.is_incomplete)
+    and (result[6] == "INCOMPLETE") == (not line.is_flagged and line.has_uncounted)
+    and (result[6] == "ok") == (not line.is_flagged and not line.has_uncounted)
 
   // For a line that `reconcile` made, the verdict agrees with the two figures that are beside it.
   claim if line.is_flagged
@@ -97,7 +97,7 @@ fn species_row(line: SpeciesLine, tolerance: Tolerance) -> List<Text> {
     kilograms(totals.landed),
     kilograms(totals.gap()),
     kilograms(weights.allowed_gap(totals.landed, tolerance)),
-    if line.is_flagged { "FLAGGED" } else if line.is_incomplete { "INCOMPLETE" } else { "ok" },
+    if line.is_flagged { "FLAGGED" } else if line.has_uncounted { "INCOMPLETE" } else { "ok" },
   ]
 }
 

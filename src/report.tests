@@ -1,22 +1,22 @@
 import ./readings { stable, unstable }
-import ./reconcile { Totals }
+import ./reconcile { Totals, reconciliation_of }
 
 fn settled(rejected: Reading) -> Rejection { Rejection { reading: rejected, is_settled: true } }
 
-test "a report has the species, and every weighing that was left out of them" {
-  reconciliation = Reconciliation {
+test "a report has the species, and every weighing that was unassigned or rejected" {
+  reconciliation = reconciliation_of(
     lines: [
       SpeciesLine {
         species: "COD",
         totals: Totals { estimated: 1075, landed: 1001, weighing_count: 2 },
         is_flagged: false,
-        is_incomplete: false,
+        has_uncounted: false,
       },
       SpeciesLine {
         species: "HAD",
         totals: Totals { estimated: 924, landed: 1000, weighing_count: 1 },
         is_flagged: true,
-        is_incomplete: false,
+        has_uncounted: false,
       },
     ],
     unassigned: [stable("LIN", "gutted", 20_000, line: 3)],
@@ -25,7 +25,7 @@ test "a report has the species, and every weighing that was left out of them" {
       settled(stable("LIN", "gutted", -7, line: 5)),
       settled(unstable("LIN", "gutted", -7, line: 10)),
     ],
-  }
+  )
 
   expect render("L-1", 7.5, 0, reconciliation) == """
     Landing L-1, tolerance 7.5%
@@ -50,17 +50,13 @@ test "a report has the species, and every weighing that was left out of them" {
 }
 
 test "empty tables are left out" {
-  expect render("L-1", 10, 0, Reconciliation { lines: [], unassigned: [], rejected: [] })
+  expect render("L-1", 10, 0, reconciliation_of())
     == "Landing L-1, tolerance 10%\n\n0 of 0 species flagged, 0 weighings unassigned, 0 rejected.\n"
 }
 
 test "a code can't send commands to the officer's terminal" {
   hidden = unstable("\u{1b}[2J", "gutted", 1)
-  expect not render("\u{1b}[8m", 10, 0, Reconciliation {
-    lines: [],
-    unassigned: [],
-    rejected: [settled(hidden)],
-  }).has(0x1b)
+  expect not render("\u{1b}[8m", 10, 0, reconciliation_of(rejected: [settled(hidden)])).has(0x1b)
 }
 
 test "large counts are all written the same way" {
@@ -70,7 +66,7 @@ test "large counts are all written the same way" {
     is_settled: false,
   })
 
-  expect summary(Reconciliation { lines: [], unassigned: many, rejected })
+  expect summary(reconciliation_of([], many, rejected))
     == "0 of 0 species flagged, 1000 weighings unassigned, 1000 rejected, 1000 not weighed again.\n"
 }
 
@@ -88,7 +84,7 @@ test "a report grows only in step with what it lists" (drawn: CodeSizes) {
       species: weighing.species,
       totals: Totals {},
       is_flagged: false,
-      is_incomplete: true,
+      has_uncounted: true,
     }
   })
 
@@ -97,7 +93,7 @@ test "a report grows only in step with what it lists" (drawn: CodeSizes) {
     is_settled: false,
   })
 
-  report = render("L-1", 10, 0, Reconciliation { lines, unassigned: weighings, rejected })
+  report = render("L-1", 10, 0, reconciliation_of(lines, weighings, rejected))
 
   code_bytes = sizes.sum(((species, form)) => 3 * species + 2 * form)
   expect code_bytes <= report.size <= code_bytes + 3 * sizes.size * 200
