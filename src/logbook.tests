@@ -67,10 +67,16 @@ test "a day's logbook needs a landing column, and may have no rows" {
 }
 
 test "the landing column, which may be left out, is found like any other" {
-  expect has_landing_column(
+  with_column =
     each("landing", "a,LANDING\n", "\u{feff}landing,a\r\n1,2\r\n", "a,\" landing\u{a0}\"\n")
-  )
-  expect not has_landing_column(each("", "a,trip\n", "a\nlanding\n"))
+  expect has_landing_column(sheet.headings(with_column))
+
+  without = each("", "a,trip\n", "a\nlanding\n")
+  expect not has_landing_column(sheet.headings(without))
+  expect parse(without, "L-1") fails sheet.Invalid {
+    message: "the first row has no column named species",
+  }
+
   expect parse("landing,species,live_kg,Landing\n", "L-1") fails sheet.Invalid {
     message: "line 1: two columns have the same name",
   }
