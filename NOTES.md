@@ -27,10 +27,10 @@
     runs which share a pipe as the logbook or the factors may each get only some of its rows.
 
 ## Other rules that a user would notice
-- Each weighing is rounded, so a line is the sum of its weighings.
-- A weighing is unassigned if it isn't whole, and has no published factor for its species and form.
-- A species that's landed but not declared gets a line with an estimate of zero, so it's flagged at any
-  tolerance below 100%.
+- Each weighing is rounded, so a line is the sum of its weighings. The lines are in order of species, and
+  the listed weighings in order of arrival.
+- A species that's landed but not declared has an estimate of zero, so it's flagged at any tolerance below
+  100%.
 - No tolerance or factor is built in. Both are passed on every run, and one tolerance applies to all
   species.
 - On the scale's lines, a landing's name, a species and a form are one word each. The landing's name has
@@ -51,10 +51,9 @@
   others. A long reason for refusing a file doesn't put its row out of line.
 - A line from the scale that can't be understood, or anything after CLOSE, refuses the whole session,
   since it might be a weighing. Blank lines are skipped.
-- There's no time limit on a session, and a named pipe's writer has to close it after CLOSE.
+- There's no time limit on a session.
 - A named pipe goes to the first run that asks for it, even if the scale then opens another landing's
   session, which that run refuses. A later run waits a quarter of a second for it, and no longer.
-- A run is also refused if its logbook or its factors are a pipe that another run is taking a session from.
 - The name after `--scale` or `--day` has to be UTF-8, with no line break in it. It can't be a shell's
   `<(…)`, or anything in /dev, /proc or /sys.
 - The name of a file in a day's folder needn't be UTF-8. Its other bytes are shown as U+FFFD, and it has to
@@ -63,6 +62,6 @@
   swapped for links or pipes during a run.
 - A file in a day's folder that can't be opened is refused with the system's message, and belongs to no
   landing. Nor does a link, even to a valid session.
-- If a species' total is too large, even in the logbook, that landing's file is refused and the day goes
-  on. A landing's totals over all species have no such limit.
+- In a day, a species' total that's too large refuses that landing's file, even if it's the logbook's total.
+  A landing's totals over all species have no such limit.
 - "Allowed kg" is rounded down to a gram.
